@@ -1,0 +1,72 @@
+// Grades each aspect of a copy, and gives the verdict on the whole of it.
+import ./pairs { Aspect, Pair }
+
+pub data Tally { kept: Size, differing: Size, unknown: Size }
+
+pub fn tally(pairs: [Pair], aspect: Aspect) -> Tally {
+  Tally {
+    kept: pairs.count(pair => pair.outcome(aspect) is :kept),
+    differing: pairs.count(pair => pair.differs(aspect)),
+    // A folder that couldn't be listed stands for whatever is in it, in every aspect.
+    unknown: pairs.count(pair => pair.outcome(aspect) is :unknown or pair.may_hide_entries()),
+  }
+}
+
+pub table Grade  | title: Str {
+  preserved      | "preserved"
+  mostly         | "mostly preserved"
+  partly         | "partly preserved"
+  lost           | "lost"
+  unknown        | "unknown"
+  not_applicable | "none to compare"
+}
+
+pub fn Tally.grade(self) -> Grade {
+  claim (result is :preserved) == (@kept > 0 and @differing == 0 and @unknown == 0)
+
+  if @differing > 0 {
+    return if @kept == 0 { :lost } else if @kept >= 9 * @differing { :mostly } else { :partly }
+  }
+
+  if @unknown > 0 { :unknown } else if @kept > 0 { :preserved } else { :not_applicable }
+}
+
+pub table Verdict | exit_code: u8 {
+  identical       | 0
+  different       | 1
+  unknown         | 3
+}
+
+// What someone who is about to delete the source relies on. It doesn't use `Pair.outcome`, so that
+// it can't share a mistake with it.
+spec fn is_faithful(pair: Pair) -> Bool {
+  :present(source) = pair.source else return false
+  :present(copied) = pair.copied else return false
+  pair.problems.size == 0
+    and source.kind == copied.kind
+    and source.kind != :unknown
+    and source.modified == copied.modified
+    and (if source.kind is :link {
+      source.target == copied.target
+    } else {
+      source.mode == copied.mode
+    })
+    and (source.kind != :file or pair.contents is :same)
+    and (source.kind is not :char_device | :block_device
+      or source.device_numbers == copied.device_numbers)
+}
+
+fn verdict_on(pair: Pair) -> Verdict {
+  claim (result is :identical) == is_faithful(pair)
+
+  if Aspect.all.any(aspect => pair.differs(aspect)) { return :different }
+  has_gap = Aspect.all.any(aspect => pair.outcome(aspect) is :unknown)
+  if has_gap or not pair.problems.is_empty() { :unknown } else { :identical }
+}
+
+pub fn verdict(pairs: [Pair]) -> Verdict {
+  claim (result is :identical) == every pair in pairs { is_faithful(pair) }
+
+  if pairs.all(pair => verdict_on(pair) is :identical) { return :identical }
+  if pairs.any(pair => verdict_on(pair) is :different) { :different } else { :unknown }
+}

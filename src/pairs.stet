@@ -1,0 +1,97 @@
+// What was found at one path in the two trees, and how the copy of it turned out.
+import system { FileKind, FileTime, FsError }
+
+pub type Mode = Int where 0 <= it <= 0o7777
+
+// What one tree has at a path.
+pub data Entry {
+  kind: FileKind,
+  mode: Mode,
+  modified: FileTime,
+  size: Int = 0,
+  target: List<u8> = [],                // of a link
+  device_numbers: (Int, Int) = (0, 0),  // of a device
+}
+
+// An unreadable side has the name, but nothing else is known about it.
+pub type Side = absent | unreadable | present(Entry)
+
+pub table Tree | title: Str {
+  source       | "source"
+  copied       | "copy"
+}
+
+// Something that couldn't be read.
+pub data Problem { tree: Tree, reason: FsError }
+
+// How the bytes of two regular files compare. They're unread until both have been read through.
+pub type Contents = unread | same | different
+
+pub data Pair {
+  path: Text,  // from the top of the trees, which is itself "."
+  source: Side,
+  copied: Side,
+  contents: Contents = :unread,
+  problems: List<Problem> = [],
+}
+
+// The things that a copy can preserve. A difference is one aspect of one pair.
+pub table Aspect | title: Str {
+  names          | "names"
+  kinds          | "kinds"
+  contents       | "contents"
+  modes          | "modes"
+  times          | "times"
+  targets        | "link targets"
+}
+
+pub type Outcome = kept | differs | unknown | not_applicable
+
+fn kept_if(is_same: Bool) -> Outcome {
+  if is_same { :kept } else { :differs }
+}
+
+pub fn Pair.outcome(self, aspect: Aspect) -> Outcome {
+  if @source is :absent or @copied is :absent {
+    return if aspect is :names { :differs } else { :not_applicable }
+  }
+
+  if aspect is :names { return :kept }
+  :present(source) = @source else return :unknown
+  :present(copied) = @copied else return :unknown
+
+  // The mode of a folder says nothing about the file that took its place.
+  if source.kind != copied.kind {
+    return if aspect is :kinds { :differs } else { :not_applicable }
+  }
+
+  is_link = source.kind is :link
+  match aspect {
+    :names | :kinds => :kept
+    :contents => contents_outcome(source, copied, @contents)
+    :modes => if is_link { :not_applicable } else { kept_if(source.mode == copied.mode) }
+    :times => kept_if(source.modified == copied.modified)
+    :targets => if is_link { kept_if(source.target == copied.target) } else { :not_applicable }
+  }
+}
+
+fn contents_outcome(source: Entry, copied: Entry, contents: Contents) -> Outcome {
+  match source.kind {
+    :file => if contents is :unread { :unknown } else { kept_if(contents is :same) }
+    :char_device | :block_device => kept_if(source.device_numbers == copied.device_numbers)
+    :folder | :link | :pipe | :socket => :not_applicable
+    :unknown => :unknown
+  }
+}
+
+pub fn Pair.differs(self, aspect: Aspect) -> Bool { @outcome(aspect) is :differs }
+
+pub fn Side.has_kind(self, kind: FileKind) -> Bool {
+  self is :present(entry) and entry.kind == kind
+}
+
+// Whether there may be entries below this path that were never seen.
+pub fn Pair.may_hide_entries(self) -> Bool {
+  if @source is :unreadable or @copied is :unreadable { return true }
+  not @problems.is_empty() and (@source.has_kind(:folder) or @copied.has_kind(:folder))
+}

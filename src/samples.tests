@@ -1,0 +1,11 @@
+// Entries and pairs for the tests that need no disk.
+import system { FileKind, FileTime }
+import ./pairs { Entry, Mode, Pair }
+
+pub fn entry(kind: FileKind = :file, mode: Mode = 0o644, nanos: Int = 0) -> Entry {
+  Entry { kind, mode, modified: FileTime.from_nanos(nanos) }
+}
+
+pub fn pair(source: Entry = entry(), copied: Entry = entry(), path: Str = "a") -> Pair {
+  Pair { path, source: :present(source), copied: :present(copied), contents: :same }
+}
