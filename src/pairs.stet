@@ -11,7 +11,12 @@ pub data Entry {
   size: Int = 0,
   target: List<u8> = [],                // of a link
   device_numbers: (Int, Int) = (0, 0),  // of a device
+  id: FileId = FileId { device: 0, inode: 0 },
+  // never compared, but shows a change during the run
+  changed: FileTime = FileTime.from_seconds(0),
 }
+
+pub data FileId { device: Int, inode: Int }
 
 // An unreadable side has the name, but nothing else is known about it.
 pub type Side = absent | unreadable | present(Entry)
@@ -90,8 +95,21 @@ pub fn Side.has_kind(self, kind: FileKind) -> Bool {
   self is :present(entry) and entry.kind == kind
 }
 
+pub fn Side.of_kind(self, kind: FileKind) -> read Entry? {
+  if self is :present(entry) and entry.kind == kind { entry } else { none }
+}
+
+pub fn Pair.side(self, tree: Tree) -> read Side {
+  match tree {
+    :source => @source
+    :copied => @copied
+  }
+}
+
+pub fn Pair.has_folder(self) -> Bool { @source.has_kind(:folder) or @copied.has_kind(:folder) }
+
 // Whether there may be entries below this path that were never seen.
 pub fn Pair.may_hide_entries(self) -> Bool {
   if @source is :unreadable or @copied is :unreadable { return true }
-  not @problems.is_empty() and (@source.has_kind(:folder) or @copied.has_kind(:folder))
+  not @problems.is_empty() and @has_folder()
 }

@@ -1,0 +1,43 @@
+// Reads one entry of one tree. It works through open folders and follows no link, so a name that's
+// swapped during the run can't lead elsewhere, and a path can be of any length.
+import file_details { Opened }
+import io
+import unix { Metadata }
+import ./pairs { Entry, FileId }
+
+fn entry_of(metadata: Metadata) -> Entry {
+  Entry {
+    kind: metadata.kind,
+    mode: metadata.mode,
+    modified: metadata.modified,
+    size: metadata.size,
+    device_numbers: (metadata.major, metadata.minor),
+    id: FileId { device: metadata.device, inode: metadata.inode },
+    changed: metadata.changed,
+  }
+}
+
+pub fn describe(opened: any Opened) -> Entry { entry_of(file_details.metadata_of(opened)) }
+
+// Describes a name from the folder's listing, so it fails if the name has gone since.
+pub fn look_up(folder: io.Folder, name: Str) -> Entry {
+  metadata = file_details.metadata_in(folder, name) else fail folder.error(name, :changed)
+  var entry = entry_of(metadata)
+  if entry.kind is :unknown { fail folder.error(name, :unsupported) }
+  if entry.kind is :link { entry.target = file_details.link_target_in(folder, name) }
+  entry
+}
+
+// Fails unless what was read from the file so far belongs with `entry`.
+pub fn check_unchanged(file: io.File, entry: Entry) {
+  if describe(file) != entry { fail file.error(:changed) }
+}
+
+pub data Listing { folder: io.Folder, names: Set<Text> }
+
+// Lists the folder that `entry` describes.
+pub fn list(take folder: io.Folder, entry: Entry) -> Listing {
+  names = Set.of(folder.list_names())
+  if describe(folder) != entry { fail folder.error("", :changed) }
+  Listing { folder, names }
+}

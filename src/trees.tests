@@ -1,0 +1,34 @@
+// Builds trees on a test's fake disk. Each path is below the working folder.
+import file_details
+import io
+import system { FileTime }
+import unix { FileControl }
+
+fn here() -> io.Folder { io.Folder.open_to_edit(".") }
+
+pub fn make_folder(path: Str) { here().make_folders(path, durable: false) }
+
+fn make_parent(path: Str) { make_folder(path.cut_last('/').0) }
+
+pub fn make_file(path: Str, bytes: [u8] = "text") {
+  make_parent(path)
+  here().save(path, bytes, durable: false)
+}
+
+pub fn make_link(path: Str, target: Str) {
+  make_parent(path)
+  here().with_parent(path, (folder, name) => {
+    expect FileControl.any_link_in(target, folder.handle, name) is :done
+  })
+}
+
+pub fn set_mode(path: Str, mode: Int) { file_details.set_metadata(here(), path, mode: mode) }
+
+pub fn set_time(path: Str, seconds: Int) {
+  file_details.set_metadata(here(), path, modified: FileTime.from_seconds(seconds))
+}
+
+// Gives everything the same time, so that times differ only where a test says so.
+pub fn level_times() {
+  for entry in here().walk(enter: _ => true) { set_time(entry.name, 0) }
+}

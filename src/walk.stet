@@ -1,0 +1,162 @@
+// Walks both trees together, and makes a Pair for every path that's in either.
+import io
+import ./contents { Input }
+import ./entries { Listing }
+import ./pairs { Pair, Problem, Side, Tree }
+
+// A folder that the walk is in. A tree has no listing if it has no folder at that path.
+type Level {
+  path: Text,
+  source: Listing?,
+  copied: Listing?,
+  subfolders: List<(Text, Size)> = [],  // the name and the pair of each that's left, last first
+}
+
+fn note(edit pair: Pair, tree: Tree, failure: io.Error) {
+  pair.problems.push(Problem { tree, reason: failure.reason })
+}
+
+// Opens one side of a pair, if that's a regular file.
+fn open_side(edit pair: Pair, tree: Tree, open: fn() -> io.File fails io.Error) -> Input? {
+  entry = try pair.side(tree).of_kind(:file)
+  file = open() catch e {
+    note(edit pair, tree, e)
+    return none
+  }
+
+  Input { tree, file, entry }
+}
+
+// Lists one side of a pair, if that's a folder.
+fn list_side(edit pair: Pair, tree: Tree, open: fn() -> io.Folder fails io.Error) -> Listing? {
+  entry = try pair.side(tree).of_kind(:folder)
+  entries.list(open(), entry) catch e {
+    note(edit pair, tree, e)
+    return none
+  }
+}
+
+fn may_be_folder(side: Side) -> Bool { side is :unreadable or side.has_kind(:folder) }
+
+// If a folder couldn't be listed, the walk stays out of the other one too. What's in that one may
+// well be in both, so it mustn't be reported as missing or extra.
+fn level_for(pair: Pair, take source: Listing?, take copied: Listing?) -> Level? {
+  if source is none and may_be_folder(pair.source) { return none }
+  if copied is none and may_be_folder(pair.copied) { return none }
+  Level { path: pair.path, source, copied }
+}
+
+fn Level.listing(self, tree: Tree) -> read Listing? {
+  match tree {
+    :source => @source
+    :copied => @copied
+  }
+}
+
+fn Level.folder(self, tree: Tree) -> read io.Folder {
+  listing = @listing(tree) else panic("an entry was found in a folder that wasn't listed")
+  listing.folder
+}
+
+fn Level.names(self) -> List<Text> {
+  var names = List<Text>()
+  for tree in Tree.all {
+    if @listing(tree) is some(listing) { names.append(listing.names.keys()) }
+  }
+
+  names.sort()
+  names.dedup()
+  names
+}
+
+fn Level.look_up(self, edit pair: Pair, tree: Tree, name: Str) -> Side {
+  listing = @listing(tree) else return :absent
+  if not listing.names.has(name) { return :absent }
+  entry = entries.look_up(listing.folder, name) catch e {
+    note(edit pair, tree, e)
+    return :unreadable
+  }
+
+  :present(entry)
+}
+
+// Finds out all about one name, but for what's below it.
+fn Level.examine(self, name: Str) -> Pair {
+  path = if @path == "." { "{name}" } else { "{@path}/{name}" }
+  var pair = Pair { path, source: :absent, copied: :absent }
+  pair.source = @look_up(edit pair, :source, name)
+  pair.copied = @look_up(edit pair, :copied, name)
+
+  // A file is opened even if there's nothing to compare it with, to learn if it's unreadable.
+  source = open_side(edit pair, :source, () => @folder(:source).open(name))
+  copied = open_side(edit pair, :copied, () => @folder(:copied).open(name))
+  if source is some(original) and copied is some(duplicate) {
+    pair.contents = contents.compare(original, duplicate) catch problem {
+      pair.problems.push(problem)
+      :unread
+    }
+  }
+
+  pair
+}
+
+fn Level.enter(self, edit pair: Pair, name: Str) -> Level? {
+  source = list_side(edit pair, :source, () => @folder(:source).subfolder(name))
+  copied = list_side(edit pair, :copied, () => @folder(:copied).subfolder(name))
+  level_for(pair, source, copied)
+}
+
+// The levels are in a list, and not on the stack, because a tree can be of any depth.
+type Walk { pairs: List<Pair>, levels: List<Level> = [] }
+
+fn Walk.visit(edit self, take level: Level) {
+  for name in level.names() {
+    pair = level.examine(name)
+    if pair.has_folder() { level.subfolders.push((name, @pairs.size)) }
+    @pairs.push(pair)
+  }
+
+  level.subfolders.reverse()
+  @levels.push(level)
+}
+
+fn Walk.finish(edit self) {
+  loop {
+    var level = @levels.pop() else return
+    (name, at) = level.subfolders.pop() else continue
+    inner = level.enter(edit @pairs[at], name)
+
+    // Dropping a level closes its folders, so a long chain of folders takes few descriptors.
+    if not level.subfolders.is_empty() { @levels.push(level) }
+    if take inner is some(next) { @visit(next) }
+  }
+}
+
+// A top that isn't a folder is the user's mistake. One that can't be read is unknown, as any other
+// entry would be.
+fn look_up_top(edit pair: Pair, tree: Tree, top: Path) -> Side {
+  entry = entries.describe(io.Folder.open_to_read(top)) catch e {
+    if e.reason is :missing | :not_folder | :not_file { fail e }
+    note(edit pair, tree, e)
+    return :unreadable
+  }
+
+  :present(entry)
+}
+
+// Returns a pair for each path, beginning with the tops.
+pub fn walk(source_top: Path, copied_top: Path) -> List<Pair> {
+  var top = Pair { path: ".", source: :absent, copied: :absent }
+  top.source = look_up_top(edit top, :source, source_top)
+  top.copied = look_up_top(edit top, :copied, copied_top)
+  if not top.problems.is_empty() { return [top] }
+
+  source = list_side(edit top, :source, () => io.Folder.open_to_read(source_top))
+  copied = list_side(edit top, :copied, () => io.Folder.open_to_read(copied_top))
+  level = level_for(top, source, copied) else return [top]
+
+  var state = Walk { pairs: [top] }
+  state.visit(level)
+  state.finish()
+  state.pairs
+}

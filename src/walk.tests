@@ -1,0 +1,102 @@
+import system { FakeDisk }
+import ./grades
+import ./pairs { Aspect }
+import ./trees { level_times, make_file, make_folder, make_link, set_mode, set_time }
+
+with Fs, Disk, FileInfo, FileControl = FakeDisk.new()
+
+// A line for each difference and each problem between the trees s and c.
+fn summary() -> List<Text> {
+  var lines = List<Text>()
+  for pair in walk("s", "c") {
+    for aspect in Aspect.all {
+      if pair.differs(aspect) { lines.push("{pair.path} {aspect.name}") }
+    }
+
+    for problem in pair.problems {
+      lines.push("{pair.path} {problem.tree.title} {problem.reason.name}")
+    }
+  }
+
+  lines.sorted()
+}
+
+fn make_twins() {
+  for top in ["s", "c"] {
+    make_file("{top}/a")
+    make_file("{top}/d/b")
+    make_link("{top}/d/l", "b")
+  }
+
+  level_times()
+}
+
+test "every path is visited once" {
+  make_twins()
+  expect walk("s", "c").map(pair => pair.path).join(" ") == ". a d d/b d/l"
+  expect grades.verdict(walk("s", "c")) == :identical
+  expect Fs.open_count() == 0
+}
+
+test "each kind of difference is found" {
+  make_twins()
+  make_file("c/a", "next")
+  make_link("s/m", "a")
+  make_link("c/m", "./a")
+  make_file("s/k/inner")
+  make_file("c/k")
+  make_folder("c/new")
+  level_times()
+  set_mode("c/d/b", 0o600)
+  set_time("c/d/l", 1)
+  expect summary() == [
+    "a contents", "d/b modes", "d/l times", "k kinds", "k/inner names", "m targets", "new names",
+  ]
+}
+
+test "a changed, lost or added last byte is found at the edges of a chunk" {
+  bytes = List.filled(each(0, 511, 512, 131_071, 131_072, 262_144), u8(7))
+  (source_end, copied_end) = each(("a", "b"), ("a", ""), ("", "b"))
+  make_file("s/a", concat([bytes, source_end]))
+  make_file("c/a", concat([bytes, copied_end]))
+  level_times()
+  expect summary() == ["a contents"]
+}
+
+test "an unreadable file is unknown, even if the other tree lacks it" {
+  make_twins()
+  make_file("s/lone")
+  level_times()
+  for path in ["s/a", "c/a", "s/lone"] { set_mode(path, 0) }
+  expect summary() == ["a copy denied", "a source denied", "lone names", "lone source denied"]
+}
+
+test "what's opposite an unreadable folder isn't called missing" {
+  make_twins()
+  set_mode("c/d", 0)
+  expect summary() == ["d copy denied", "d modes"]
+}
+
+test "a missing top is a failure, and an unreadable one is unknown" {
+  make_twins()
+  expect walk("s", "nowhere") fails io.Error { reason: :missing, .. }
+  set_mode("s", 0)
+  expect summary() == [". source denied"]
+}
+
+test "whichever call fails, that's reported and the verdict is unknown" {
+  make_twins()
+  for calls_before in 0..1000 {
+    Fs.failing_calls = [calls_before]
+    pairs = walk("s", "c")
+    if not Fs.failing_calls.is_empty() {
+      expect calls_before > 20
+      return
+    }
+
+    expect pairs.sum(pair => pair.problems.size) == 1
+    expect grades.verdict(pairs) == :unknown
+  }
+
+  panic("the walk never ran out of calls to fail")
+}
