@@ -144,12 +144,17 @@ fn look_up_top(edit pair: Pair, tree: Tree, top: Path) -> Side {
   :present(entry)
 }
 
+// Both paths lead to one folder. Calling that identical would invite deleting the only copy.
+pub data SameFolder {}
+
 // Returns a pair for each path, beginning with the tops.
 pub fn walk(source_top: Path, copied_top: Path) -> List<Pair> {
   var top = Pair { path: ".", source: :absent, copied: :absent }
   top.source = look_up_top(edit top, :source, source_top)
   top.copied = look_up_top(edit top, :copied, copied_top)
-  if not top.problems.is_empty() { return [top] }
+  :present(source_entry) = top.source else return [top]
+  :present(copied_entry) = top.copied else return [top]
+  if source_entry.id == copied_entry.id { fail SameFolder {} }
 
   source = list_side(edit top, :source, () => io.Folder.open_to_read(source_top))
   copied = list_side(edit top, :copied, () => io.Folder.open_to_read(copied_top))

@@ -1,0 +1,88 @@
+// Writes the report.
+import ./grades { Verdict }
+import ./pairs { Aspect, Entry, Pair, Side }
+import ./spelling
+
+fn describe_side(side: Side) -> Str {
+  if side is :present(entry) { spelling.kind(entry.kind) } else { "entry" }
+}
+
+fn describe_contents(source: Entry, copied: Entry) -> Text {
+  if source.kind is not :file {
+    return "device {source.device_numbers} became {copied.device_numbers}"
+  }
+
+  if source.size == copied.size { return "contents differ" }
+  "contents differ, and {source.size.with_noun("byte", "bytes")} became {copied.size.with_commas()}"
+}
+
+fn describe(pair: Pair, aspect: Aspect) -> Text {
+  if pair.copied is :absent {
+    return "{describe_side(pair.source)} is missing from the copy"
+  }
+
+  if pair.source is :absent { return "{describe_side(pair.copied)} is only in the copy" }
+  :present(source) = pair.source else panic("an unreadable source can't differ")
+  :present(copied) = pair.copied else panic("an unreadable copy can't differ")
+  match aspect {
+    :names => panic("a name that's in both trees can't differ")
+    :kinds => "{spelling.kind(source.kind)} became a {spelling.kind(copied.kind)}"
+    :contents => describe_contents(source, copied)
+    :modes => "mode {spelling.mode(source.mode)} became {spelling.mode(copied.mode)}"
+    :times => "time {spelling.moment(source.modified)} became {spelling.moment(copied.modified)}"
+    :targets => "target {spelling.target(source.target)} became {spelling.target(copied.target)}"
+  }
+}
+
+fn difference_line(pair: Pair, aspect: Aspect) -> Text {
+  "{spelling.name(pair.path)}: {describe(pair, aspect)}"
+}
+
+fn grade_row(title: Str, counts: [Text], grade: Str) -> Text {
+  "{title.pad_end(13)}{counts.map(count => count.pad_start(11)).join(" ")}  {grade}\n"
+}
+
+fn add_grades(edit out: Text, pairs: [Pair]) {
+  out.add("\n{grade_row("", ["kept", "different", "unknown"], "grade")}")
+  for aspect in Aspect.all {
+    tally = grades.tally(pairs, aspect)
+    counts = [tally.kept, tally.differing, tally.unknown].map(count => count.with_commas())
+    out.add(grade_row(aspect.title, counts, tally.grade().title))
+  }
+
+  out.add("Not compared: owners, access times, extended attributes and ACLs.\n")
+}
+
+fn add_section(edit out: Text, title: Str, take lines: List<Text>) {
+  if lines.is_empty() { return }
+  out.add("\n{title} ({lines.size.with_commas()})\n")
+  lines.sort()
+  for line in lines { out.add("  {line}\n") }
+}
+
+fn leftover_lines(pairs: [Pair]) -> List<Text> {
+  pairs.flat_map(pair => {
+    Aspect.all.filter(aspect => pair.differs(aspect)).map(aspect => difference_line(pair, aspect))
+  })
+}
+
+fn unknown_lines(pair: Pair) -> List<Text> {
+  pair.problems.map(problem => {
+    what = describe_side(pair.side(problem.tree))
+    "{spelling.name(pair.path)}: can't read the {what} in the {problem.tree.title}: {problem.reason}"
+  })
+}
+
+table describe_verdict(verdict: Verdict) -> Str {
+  :identical => "identical"
+  :different => "different"
+  :unknown   => "unknown. No difference was found, but not everything could be read."
+}
+
+pub fn render(pairs: [Pair], verdict: Verdict) -> Text {
+  var out = "Verdict: {describe_verdict(verdict)}\n"
+  add_grades(edit out, pairs)
+  add_section(edit out, "Leftovers", leftover_lines(pairs))
+  add_section(edit out, "Unknown", pairs.flat_map(pair => unknown_lines(pair)))
+  out
+}
