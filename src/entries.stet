@@ -13,6 +13,7 @@ fn entry_of(metadata: Metadata) -> Entry {
     size: metadata.size,
     device_numbers: (metadata.major, metadata.minor),
     id: FileId { device: metadata.device, inode: metadata.inode },
+    has_other_names: metadata.kind is not :folder and metadata.links > 1,
     changed: metadata.changed,
   }
 }

@@ -16,6 +16,7 @@ const identical_report = """
   modes                  3           0           0  preserved
   times                  3           0           0  preserved
   link targets           0           0           0  none to compare
+  shared files           0           0           0  none to compare
   Not compared: owners, access times, extended attributes and ACLs.
 
   """

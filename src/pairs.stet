@@ -12,6 +12,7 @@ pub data Entry {
   target: List<u8> = [],                // of a link
   device_numbers: (Int, Int) = (0, 0),  // of a device
   id: FileId = FileId { device: 0, inode: 0 },
+  has_other_names: Bool = false,
   // never compared, but shows a change during the run
   changed: FileTime = FileTime.from_seconds(0),
 }
@@ -32,11 +33,21 @@ pub data Problem { tree: Tree, reason: FsError }
 // How the bytes of two regular files compare. They're unread until both have been read through.
 pub type Contents = unread | same | different
 
+// How many names share this one's file, itself included. If the trees disagree on which they are,
+// it has the position of a pair that shows it.
+pub data Sharing {
+  names_in_source: Size = 1,
+  names_in_copy: Size = 1,
+  parted_from: Size? = none,
+  joined_to: Size? = none,
+}
+
 pub data Pair {
   path: Text,  // from the top of the trees, which is itself "."
   source: Side,
   copied: Side,
   contents: Contents = :unread,
+  sharing: Sharing = Sharing {},
   problems: List<Problem> = [],
 }
 
@@ -48,6 +59,7 @@ pub table Aspect | title: Str {
   modes          | "modes"
   times          | "times"
   targets        | "link targets"
+  sharing        | "shared files"
 }
 
 pub type Outcome = kept | differs | unknown | not_applicable
@@ -77,7 +89,13 @@ pub fn Pair.outcome(self, aspect: Aspect) -> Outcome {
     :modes => if is_link { :not_applicable } else { kept_if(source.mode == copied.mode) }
     :times => kept_if(source.modified == copied.modified)
     :targets => if is_link { kept_if(source.target == copied.target) } else { :not_applicable }
+    :sharing => @sharing.outcome()
   }
+}
+
+fn Sharing.outcome(self) -> Outcome {
+  if @parted_from is not none or @joined_to is not none { return :differs }
+  if @names_in_source > 1 { :kept } else { :not_applicable }
 }
 
 fn contents_outcome(source: Entry, copied: Entry, contents: Contents) -> Outcome {

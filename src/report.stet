@@ -1,6 +1,6 @@
 // Writes the report.
 import ./grades { Verdict }
-import ./pairs { Aspect, Entry, Pair, Side }
+import ./pairs { Aspect, Entry, Pair, Sharing, Side }
 import ./spelling
 
 fn describe_side(side: Side) -> Str {
@@ -16,7 +16,20 @@ fn describe_contents(source: Entry, copied: Entry) -> Text {
   "contents differ, and {source.size.with_noun("byte", "bytes")} became {copied.size.with_commas()}"
 }
 
-fn describe(pair: Pair, aspect: Aspect) -> Text {
+fn describe_sharing(pairs: [Pair], sharing: Sharing) -> Text {
+  var parts = List<Text>()
+  if sharing.parted_from is some(other) {
+    parts.push("no longer shares a file with {spelling.name(pairs[other].path)}")
+  }
+
+  if sharing.joined_to is some(other) {
+    parts.push("now shares a file with {spelling.name(pairs[other].path)}")
+  }
+
+  parts.join(", and ")
+}
+
+fn describe(pairs: [Pair], pair: Pair, aspect: Aspect) -> Text {
   if pair.copied is :absent {
     return "{describe_side(pair.source)} is missing from the copy"
   }
@@ -31,11 +44,12 @@ fn describe(pair: Pair, aspect: Aspect) -> Text {
     :modes => "mode {spelling.mode(source.mode)} became {spelling.mode(copied.mode)}"
     :times => "time {spelling.moment(source.modified)} became {spelling.moment(copied.modified)}"
     :targets => "target {spelling.target(source.target)} became {spelling.target(copied.target)}"
+    :sharing => describe_sharing(pairs, pair.sharing)
   }
 }
 
-fn difference_line(pair: Pair, aspect: Aspect) -> Text {
-  "{spelling.name(pair.path)}: {describe(pair, aspect)}"
+fn difference_line(pairs: [Pair], pair: Pair, aspect: Aspect) -> Text {
+  "{spelling.name(pair.path)}: {describe(pairs, pair, aspect)}"
 }
 
 fn grade_row(title: Str, counts: [Text], grade: Str) -> Text {
@@ -62,7 +76,9 @@ fn add_section(edit out: Text, title: Str, take lines: List<Text>) {
 
 fn leftover_lines(pairs: [Pair]) -> List<Text> {
   pairs.flat_map(pair => {
-    Aspect.all.filter(aspect => pair.differs(aspect)).map(aspect => difference_line(pair, aspect))
+    Aspect.all
+      .filter(aspect => pair.differs(aspect))
+      .map(aspect => difference_line(pairs, pair, aspect))
   })
 }
 

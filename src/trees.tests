@@ -22,6 +22,8 @@ pub fn make_link(path: Str, target: Str) {
   })
 }
 
+pub fn make_hard_link(path: Str, to: Str) { file_details.make_hard_link_in(here(), to, path) }
+
 pub fn set_mode(path: Str, mode: Int) { file_details.set_metadata(here(), path, mode: mode) }
 
 pub fn set_time(path: Str, seconds: Int) {

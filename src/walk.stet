@@ -3,6 +3,7 @@ import io
 import ./contents { Input }
 import ./entries { Listing }
 import ./pairs { Pair, Problem, Side, Tree }
+import ./sharing
 
 // A folder that the walk is in. A tree has no listing if it has no folder at that path.
 type Level {
@@ -163,5 +164,6 @@ pub fn walk(source_top: Path, copied_top: Path) -> List<Pair> {
   var state = Walk { pairs: [top] }
   state.visit(level)
   state.finish()
+  sharing.compare(edit state.pairs)
   state.pairs
 }

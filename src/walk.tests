@@ -1,7 +1,9 @@
 import system { FakeDisk }
 import ./grades
 import ./pairs { Aspect }
-import ./trees { level_times, make_file, make_folder, make_link, set_mode, set_time }
+import ./trees {
+  level_times, make_file, make_folder, make_hard_link, make_link, set_mode, set_time,
+}
 
 with Fs, Disk, FileInfo, FileControl = FakeDisk.new()
 
@@ -52,6 +54,15 @@ test "each kind of difference is found" {
   expect summary() == [
     "a contents", "d/b modes", "d/l times", "k kinds", "k/inner names", "m targets", "new names",
   ]
+}
+
+test "hard links are compared, but not those that lead in from outside a tree" {
+  make_twins()
+  make_hard_link("s/d/twin", "s/a")
+  make_file("c/d/twin")
+  make_hard_link("outside", "s/d/b")
+  level_times()
+  expect summary() == ["a sharing", "d/twin sharing"]
 }
 
 test "a changed, lost or added last byte is found at the edges of a chunk" {
