@@ -9,3 +9,7 @@ pub fn entry(kind: FileKind = :file, mode: Mode = 0o644, nanos: Int = 0) -> Entr
 pub fn pair(source: Entry = entry(), copied: Entry = entry(), path: Str = "a") -> Pair {
   Pair { path, source: :present(source), copied: :present(copied), contents: :same }
 }
+
+pub fn with_modes(source: Mode, copied: Mode, kind: FileKind = :file) -> Pair {
+  pair(entry(kind, source), entry(kind, copied))
+}

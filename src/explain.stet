@@ -1,0 +1,66 @@
+// Divides an aspect's differences among causes. Any causes may be proposed, in any order, and
+// what's claimed here still holds.
+import ./causes { Cause }
+import ./pairs { Aspect, Pair }
+
+// A cause that's shown. Here a difference is the position of its pair.
+pub data Finding { cause: Cause, explained: List<Int>, contradictions: Size }
+
+pub data Explanation { aspect: Aspect, findings: List<Finding>, leftovers: List<Int> }
+
+// One difference is no pattern, and a cause that's wrong as often as it's right is no blanket.
+pub fn is_convincing(explained: Size, contradictions: Size) -> Bool {
+  explained >= 2 and explained > contradictions
+}
+
+spec fn times_in(positions: [Int], at: Int) -> Int { positions.count(other => other == at) }
+
+spec fn appearances(findings: [Finding], leftovers: [Int], at: Int) -> Int {
+  findings.sum(finding => times_in(finding.explained, at)) + times_in(leftovers, at)
+}
+
+spec fn differences_at(pairs: [Pair], aspect: Aspect, at: Int) -> Int {
+  if 0 <= at < pairs.size and pairs[at].differs(aspect) { 1 } else { 0 }
+}
+
+spec fn is_honest(finding: Finding, pairs: [Pair]) -> Bool {
+  finding.contradictions == pairs.count(pair => finding.cause.is_contradicted_by(pair))
+    and finding.explained.size > max(finding.contradictions, 1)
+    and every at in finding.explained { 0 <= at < pairs.size and finding.cause.explains(pairs[at]) }
+}
+
+fn find_differences(pairs: [Pair], aspect: Aspect) -> List<Int> {
+  claim every at in result { 0 <= at < pairs.size }
+  claim every at: Int { times_in(result, at) == differences_at(pairs, aspect, at) }
+
+  var found = List<Int>()
+  for at, pair in pairs {
+    if pair.differs(aspect) { found.push(at) }
+  }
+
+  found
+}
+
+// Each cause in turn takes the differences that it explains, of those that are left.
+pub fn explain(pairs: [Pair], aspect: Aspect, proposed: [Cause]) -> Explanation {
+  // Every difference appears exactly once, and nothing else appears.
+  claim every at: Int {
+    appearances(result.findings, result.leftovers, at) == differences_at(pairs, result.aspect, at)
+  }
+
+  claim result.aspect == aspect
+  claim every finding in result.findings { is_honest(finding, pairs) }
+
+  var findings = List<Finding>(), leftovers = find_differences(pairs, aspect)
+  for cause in proposed {
+    explained = leftovers.filter(at => cause.explains(pairs[at]))
+    if explained.is_empty() { continue }
+    contradictions = pairs.count(pair => cause.is_contradicted_by(pair))
+    if not is_convincing(explained.size, contradictions) { continue }
+
+    leftovers = leftovers.filter(at => not cause.explains(pairs[at]))
+    findings.push(Finding { cause, explained, contradictions })
+  }
+
+  Explanation { aspect, findings, leftovers }
+}
