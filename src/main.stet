@@ -1,7 +1,10 @@
 // faithful SOURCE COPY
 import cli
 import io
+import ./explain { explain }
 import ./grades
+import ./pairs { Aspect }
+import ./propose { propose }
 import ./report
 import ./walk
 
@@ -17,9 +20,10 @@ const trouble: u8 = 2
 data Options {
   source: cli.File,  // the folder that was copied
   copied: cli.File,  // its copy
+  all: Bool,         // list every difference under its cause, and not just a few
 }
 
-Options is cli.Cli { source as "SOURCE", copied as "COPY" }
+Options is cli.Cli { source as "SOURCE", copied as "COPY", all as "-a --all" }
 
 fn main() -> u8 {
   options = cli.read<Options>("faithful") catch e { return cli.report(e) }
@@ -31,7 +35,8 @@ fn main() -> u8 {
   }
 
   verdict = grades.verdict(pairs)
-  io.write_stdout(report.render(pairs, verdict)) catch e {
+  explanations = Aspect.all.map(aspect => explain(pairs, aspect, propose(pairs, aspect)))
+  io.write_stdout(report.render(pairs, verdict, explanations, options.all)) catch e {
     if e.reason is :closed { return trouble }  // A reader such as `head` has seen enough.
     return io.report(trouble, "faithful: the report is incomplete: {e}")
   }

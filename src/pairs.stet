@@ -109,6 +109,13 @@ fn contents_outcome(source: Entry, copied: Entry, contents: Contents) -> Outcome
 
 pub fn Pair.differs(self, aspect: Aspect) -> Bool { @outcome(aspect) is :differs }
 
+// Returns the source's entry and the copy's, if the aspect could be compared between them.
+pub fn Pair.compared_entries(self, aspect: Aspect) -> (read Entry, read Entry)? {
+  :present(source) = @source else return none
+  :present(copied) = @copied else return none
+  if @outcome(aspect) is :kept | :differs { (source, copied) } else { none }
+}
+
 pub fn Side.has_kind(self, kind: FileKind) -> Bool {
   self is :present(entry) and entry.kind == kind
 }

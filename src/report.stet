@@ -1,7 +1,11 @@
 // Writes the report.
+import ./explain { Explanation, Finding }
 import ./grades { Verdict }
 import ./pairs { Aspect, Entry, Pair, Sharing, Side }
 import ./spelling
+import ./wording
+
+const examples_per_cause = 3
 
 fn describe_side(side: Side) -> Str {
   if side is :present(entry) { spelling.kind(entry.kind) } else { "entry" }
@@ -74,12 +78,32 @@ fn add_section(edit out: Text, title: Str, take lines: List<Text>) {
   for line in lines { out.add("  {line}\n") }
 }
 
-fn leftover_lines(pairs: [Pair]) -> List<Text> {
-  pairs.flat_map(pair => {
-    Aspect.all
-      .filter(aspect => pair.differs(aspect))
-      .map(aspect => difference_line(pairs, pair, aspect))
-  })
+fn lines_for(pairs: [Pair], aspect: Aspect, positions: [Int]) -> List<Text> {
+  positions.map(at => difference_line(pairs, pairs[at], aspect))
+}
+
+fn add_finding(edit out: Text, pairs: [Pair], finding: Finding, lists_all: Bool) {
+  count = finding.explained.size
+  out.add("  {wording.sentence(finding.cause)}\n")
+  out.add("    explains {count.with_noun("difference", "differences")}, ")
+  out.add("contradicted by {finding.contradictions.with_noun("entry", "entries")}\n")
+
+  shown = finding.explained.first_items(if lists_all { count } else { examples_per_cause })
+  for line in lines_for(pairs, finding.cause.effect.aspect(), shown).sorted() {
+    out.add("      {line}\n")
+  }
+
+  if shown.size < count {
+    out.add("      and {(count - shown.size).with_commas()} more (--all lists them)\n")
+  }
+}
+
+fn add_causes(edit out: Text, pairs: [Pair], explanations: [Explanation], lists_all: Bool) {
+  count = explanations.sum(explanation => explanation.findings.size)
+  if count > 0 { out.add("\nCauses ({count})\n") }
+  for explanation in explanations {
+    for finding in explanation.findings { add_finding(edit out, pairs, finding, lists_all) }
+  }
 }
 
 fn unknown_lines(pair: Pair) -> List<Text> {
@@ -95,10 +119,17 @@ table describe_verdict(verdict: Verdict) -> Str {
   :unknown   => "unknown. No difference was found, but not everything could be read."
 }
 
-pub fn render(pairs: [Pair], verdict: Verdict) -> Text {
+pub fn render(
+  pairs: [Pair],
+  verdict: Verdict,
+  explanations: [Explanation],
+  lists_all: Bool,
+) -> Text {
   var out = "Verdict: {describe_verdict(verdict)}\n"
   add_grades(edit out, pairs)
-  add_section(edit out, "Leftovers", leftover_lines(pairs))
+  add_causes(edit out, pairs, explanations, lists_all)
+  leftovers = explanations.flat_map(part => lines_for(pairs, part.aspect, part.leftovers))
+  add_section(edit out, "Leftovers", leftovers)
   add_section(edit out, "Unknown", pairs.flat_map(pair => unknown_lines(pair)))
   out
 }

@@ -1,0 +1,37 @@
+// Guesses at causes. A bad guess is harmless, since `explain` tests each against every pair, and a
+// missed one only leaves more leftovers.
+import ./causes { Cause, Effect, Scope }
+import ./guess_modes
+import ./pairs { Aspect, Pair }
+
+// Tools often treat the modes or times of folders and links differently from those of files.
+const kind_scopes: List<Scope> = [:everything, :of_kind(:file), :of_kind(:folder), :of_kind(:link)]
+
+fn in_each_scope(guess: fn(Scope) -> List<Effect>) -> List<Cause> {
+  kind_scopes.flat_map(scope => guess(scope).map(effect => Cause { effect, scope }))
+}
+
+fn guesses(pairs: [Pair], aspect: Aspect) -> List<Cause> {
+  match aspect {
+    :modes => in_each_scope(scope => guess_modes.effects(pairs, scope))
+    :names | :kinds | :contents | :times | :targets | :sharing => []
+  }
+}
+
+fn score(cause: Cause, pairs: [Pair]) -> Int {
+  pairs.sum(pair => if cause.explains(pair) {
+    1
+  } else if cause.is_contradicted_by(pair) {
+    -1
+  } else {
+    0
+  })
+}
+
+// Returns the best first. Of two that are equally good, the earlier guess wins.
+pub fn propose(pairs: [Pair], aspect: Aspect) -> List<Cause> {
+  if not pairs.any(pair => pair.differs(aspect)) { return [] }
+  var scored = guesses(pairs, aspect).map(cause => (cause, score(cause, pairs)))
+  scored.sort_by(((_, points)) => -points)
+  scored.map(((cause, _)) => cause)
+}
