@@ -1,18 +1,24 @@
 // The blanket explanations, and what one pair says for or against each.
-import system { FileKind }
+import system { FileKind, FileTime }
+import ./conversions { Conversion }
 import ./pairs { Aspect, Entry, Mode, Pair }
 
 // A statement that every entry in the scope has undergone the effect.
 pub data Cause { effect: Effect, scope: Scope = :everything }
 
 // Something that a copying tool does to an entry.
-pub type Effect = bits_changed(stripped: Mode, added: Mode) | mode_forced(Mode)
+pub type Effect =
+  | bits_changed(stripped: Mode, added: Mode)
+  | mode_forced(Mode)
+  | time_converted(Conversion)
+  | time_reset(earliest: FileTime, latest: FileTime)
 
 pub type Scope = everything | of_kind(FileKind)
 
 pub fn Effect.aspect(self) -> Aspect {
   match self {
     :bits_changed(_, _) | :mode_forced(_) => :modes
+    :time_converted(_) | :time_reset(_, _) => :times
   }
 }
 
@@ -39,6 +45,8 @@ fn Effect.fit(self, pair: Pair) -> Fit {
   match self {
     :bits_changed(stripped, added) => fit_of_bits(source, copied, stripped, added)
     :mode_forced(mode) => exact_if(copied.mode == mode)
+    :time_converted(conversion) => exact_if(conversion.turns(source.modified, copied.modified))
+    :time_reset(earliest, latest) => exact_if(earliest <= copied.modified <= latest)
   }
 }
 

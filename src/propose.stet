@@ -2,6 +2,7 @@
 // missed one only leaves more leftovers.
 import ./causes { Cause, Effect, Scope }
 import ./guess_modes
+import ./guess_times
 import ./pairs { Aspect, Pair }
 
 // Tools often treat the modes or times of folders and links differently from those of files.
@@ -14,7 +15,8 @@ fn in_each_scope(guess: fn(Scope) -> List<Effect>) -> List<Cause> {
 fn guesses(pairs: [Pair], aspect: Aspect) -> List<Cause> {
   match aspect {
     :modes => in_each_scope(scope => guess_modes.effects(pairs, scope))
-    :names | :kinds | :contents | :times | :targets | :sharing => []
+    :times => in_each_scope(scope => guess_times.effects(pairs, scope))
+    :names | :kinds | :contents | :targets | :sharing => []
   }
 }
 
@@ -32,6 +34,6 @@ fn score(cause: Cause, pairs: [Pair]) -> Int {
 pub fn propose(pairs: [Pair], aspect: Aspect) -> List<Cause> {
   if not pairs.any(pair => pair.differs(aspect)) { return [] }
   var scored = guesses(pairs, aspect).map(cause => (cause, score(cause, pairs)))
-  scored.sort_by(((_, points)) => -points)
+  scored.sort_by(((cause, points)) => (guess_times.is_last_resort(cause.effect), -points))
   scored.map(((cause, _)) => cause)
 }

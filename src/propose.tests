@@ -1,8 +1,10 @@
+import system { FileTime }
 import ./explain { explain }
-import ./samples { with_modes }
+import ./pairs { Entry }
+import ./samples { entry, with_modes, with_times }
 import ./wording
 
-fn times(count: Size, pair: Pair) -> List<Pair> { List.filled(count, pair) }
+fn repeated(count: Size, pair: Pair) -> List<Pair> { List.filled(count, pair) }
 
 // Each cause that's found, with the number of entries for it and against it.
 fn found(pairs: [Pair], aspect: Aspect) -> List<Text> {
@@ -12,12 +14,12 @@ fn found(pairs: [Pair], aspect: Aspect) -> List<Text> {
 }
 
 test "one bit stripped" {
-  pairs = times(3, with_modes(0o664, 0o644)) + [with_modes(0o664, 0o664)]
+  pairs = repeated(3, with_modes(0o664, 0o644)) + [with_modes(0o664, 0o664)]
   expect found(pairs, :modes) == ["Every entry was stripped of mode bit 0020 (group write) +3 -1"]
 }
 
 test "a umask is one cause, though no entry shows all of it" {
-  pairs = times(2, with_modes(0o660, 0o640)) + times(2, with_modes(0o757, 0o755))
+  pairs = repeated(2, with_modes(0o660, 0o640)) + repeated(2, with_modes(0o757, 0o755))
   expect found(pairs, :modes)
     == ["Every entry was stripped of mode bits 0022 (group write, other write) +4 -0"]
 }
@@ -31,4 +33,44 @@ test "files and folders each get one mode" {
   ]
   expect found(pairs, :modes)
     == ["Every file had its mode set to 0644 +2 -0", "Every folder had its mode set to 0755 +2 -0"]
+}
+
+test "times cut to whole seconds" {
+  pairs = [with_times(1900, 1000), with_times(2100, 2000), with_times(3000, 3000), with_times(1, 1)]
+  expect found(pairs, :times)
+    == ["Every entry had its time rounded down to a multiple of 1 s +2 -1"]
+}
+
+test "a FAT disk in another time zone" {
+  pairs = [with_times(3_600_100, 2000), with_times(3_603_900, 4000)]
+  expect found(pairs, :times)
+    == ["Every entry had its time rounded up to a multiple of 2 s, and moved 1 h earlier +2 -0"]
+}
+
+test "a span of time doesn't swallow an exact shift and its exception" {
+  pairs = [with_times(1, 90_001), with_times(2, 90_002), with_times(3, 500_000)]
+  expect found(pairs, :times) == ["Every entry had its time moved 1 min 30 s later +2 -1"]
+}
+
+test "only folders lost their times, including one that was dated in the future" {
+  pairs = repeated(5, with_times(7, 7)) + [
+    with_times(1, 60_000, :folder),
+    with_times(2, 62_000, :folder),
+    with_times(999_999, 61_000, :folder),
+  ]
+  expect found(pairs, :times) == [
+    "Every folder had its time reset to between 1970-01-01T00:01:00Z and 1970-01-01T00:01:02Z +3 -0",
+  ]
+}
+
+test "times set to zero" {
+  expect found([with_times(70_001, 0), with_times(80_002, 0)], :times)
+    == ["Every entry had its time reset to 1970-01-01T00:00:00Z +2 -0"]
+}
+
+test "the furthest times that a disk can hold" {
+  seconds = [Int.min_value(), -1, 0, Int.max_value()]
+  source = Entry { ..entry(), modified: FileTime.from_seconds(each(seconds), each(0, 999_999_999)) }
+  copied = Entry { ..entry(), modified: FileTime.from_seconds(each(seconds)) }
+  expect found(repeated(2, samples.pair(source, copied)), :times).is_empty() == (source == copied)
 }

@@ -13,3 +13,7 @@ pub fn pair(source: Entry = entry(), copied: Entry = entry(), path: Str = "a") -
 pub fn with_modes(source: Mode, copied: Mode, kind: FileKind = :file) -> Pair {
   pair(entry(kind, source), entry(kind, copied))
 }
+
+pub fn with_times(source_ms: Int, copied_ms: Int, kind: FileKind = :file) -> Pair {
+  pair(entry(kind, nanos: source_ms * 1_000_000), entry(kind, nanos: copied_ms * 1_000_000))
+}

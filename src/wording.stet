@@ -1,5 +1,6 @@
 // Puts a cause into words.
 import ./causes { Cause, Scope }
+import ./conversions { Conversion }
 import ./pairs { Mode }
 import ./spelling
 
@@ -17,6 +18,28 @@ fn bits(mask: Mode) -> Text {
   "{if names.size == 1 { "bit" } else { "bits" }} {spelling.mode(mask)} ({names.join(", ")})"
 }
 
+fn shift(seconds: Int) -> Text {
+  parts = [(seconds / 3600, "h"), (seconds / 60 % 60, "min"), (seconds % 60, "s")]
+  amount = parts.filter(((count, _)) => count != 0).map(((count, unit)) => "{count.abs()} {unit}")
+  "moved {amount.join(" ")} {if seconds < 0 { "earlier" } else { "later" }}"
+}
+
+fn converted(conversion: Conversion) -> Text {
+  if conversion.unit is :nanosecond { return shift(conversion.shift_seconds) }
+  direction = match conversion.rounding {
+    :down => "down to a"
+    :up => "up to a"
+    :nearest => "to the nearest"
+  }
+
+  rounded = "rounded {direction} multiple of {conversion.unit.title}"
+  if conversion.shift_seconds == 0 {
+    rounded
+  } else {
+    "{rounded}, and {shift(conversion.shift_seconds)}"
+  }
+}
+
 fn subject(scope: Scope) -> Text {
   match scope {
     :everything => "entry"
@@ -31,6 +54,10 @@ pub fn sentence(cause: Cause) -> Text {
     :bits_changed(stripped, added) =>
       "was stripped of mode {bits(stripped)}, and given {bits(added)}"
     :mode_forced(mode) => "had its mode set to {spelling.mode(mode)}"
+    :time_converted(conversion) => "had its time {converted(conversion)}"
+    :time_reset(first, last) if first == last => "had its time reset to {spelling.moment(first)}"
+    :time_reset(first, last) =>
+      "had its time reset to between {spelling.moment(first)} and {spelling.moment(last)}"
   }
 
   "Every {subject(cause.scope)} {predicate}"

@@ -1,0 +1,70 @@
+// Guesses what was done to the modification times.
+import system { FileTime }
+import ./causes { Effect, Scope }
+import ./conversions { Conversion, Rounding, Unit }
+import ./pairs { Pair }
+import ./votes { commonest }
+
+type Change { before: FileTime, after: FileTime }
+
+// The furthest apart that two time zones are.
+const max_zone_seconds = 26 * 3600
+
+fn is_within_zones(seconds: Int) -> Bool { -max_zone_seconds <= seconds <= max_zone_seconds }
+
+// Any whole second is some shift of any rounded time, so a rounding only goes with a time zone's.
+fn is_plausible(conversion: Conversion) -> Bool {
+  if conversion.unit is :nanosecond { return conversion.rounding is :down }
+  conversion.shift_seconds % (15 * 60) == 0 and is_within_zones(conversion.shift_seconds)
+}
+
+fn common_conversions(changes: [Change]) -> List<Effect> {
+  var votes = Map<Conversion, Int>()
+  for change in changes {
+    for unit in Unit.all {
+      for rounding in Rounding.all {
+        conversion = conversions.between(change.before, change.after, unit, rounding) else continue
+        if is_plausible(conversion) { votes.increment(conversion) }
+      }
+    }
+  }
+
+  commonest(votes).map(conversion => Effect.time_converted(conversion))
+}
+
+// A tool that doesn't keep times leaves those of its own run, which came after the source's. The
+// newest tenth of the source's are ignored, as it may have been in use, or have dates in the
+// future.
+fn time_of_copying(changes: [Change]) -> Effect? {
+  later = changes.filter(change => change.after > change.before).sorted_by(change => change.before)
+  recent = try later.get((later.size - 1) * 9 / 10)
+  run = later.map(change => change.after).filter(time => time >= recent.before)
+  :time_reset(try run.min(), try run.max())
+}
+
+// Some tools give everything one time, such as the start of 1970.
+fn one_fixed_time(changes: [Change]) -> Effect? {
+  times = changes.map(change => change.after).sorted()
+  median = try times.get(times.size / 2)  // If most are the same, the median is one of them.
+  :time_reset(median, median)
+}
+
+pub fn effects(pairs: [Pair], scope: Scope) -> List<Effect> {
+  var changes = List<Change>()
+  for pair in pairs {
+    (source, copied) = pair.compared_entries(:times) else continue
+    if scope.covers(pair) and pair.differs(:times) {
+      changes.push(Change { before: source.modified, after: copied.modified })
+    }
+  }
+
+  resets = [time_of_copying(changes), one_fixed_time(changes)].filter_map(reset => reset)
+  resets + common_conversions(changes)
+}
+
+// A span of time can be stretched over nearly anything, and a shift of days is usually the chance
+// gap between a tree that was made all at once and its copy.
+pub fn is_last_resort(effect: Effect) -> Bool {
+  if effect is :time_converted(conversion) { return not is_within_zones(conversion.shift_seconds) }
+  effect is :time_reset(_, _)
+}
