@@ -1,31 +1,51 @@
 // The blanket explanations, and what one pair says for or against each.
 import system { FileKind, FileTime }
 import ./conversions { Conversion }
-import ./pairs { Aspect, Entry, Mode, Pair }
+import ./pairs { Aspect, Entry, Mode, Pair, Tree }
 
 // A statement that every entry in the scope has undergone the effect.
 pub data Cause { effect: Effect, scope: Scope = :everything }
 
 // Something that a copying tool does to an entry.
 pub type Effect =
+  | left_out
+  | added
   | bits_changed(stripped: Mode, added: Mode)
   | mode_forced(Mode)
   | time_converted(Conversion)
   | time_reset(earliest: FileTime, latest: FileTime)
 
-pub type Scope = everything | of_kind(FileKind)
+pub type Scope =
+  | everything
+  | of_kind(FileKind)
+  | empty_folder
+  | named(Text)
+  | starting_with(Text)
+  | ending_with(Text)
+  | hidden_at_top  // what a shell's * misses
+  | inside_lone_folder
 
 pub fn Effect.aspect(self) -> Aspect {
   match self {
+    :left_out | :added => :names
     :bits_changed(_, _) | :mode_forced(_) => :modes
     :time_converted(_) | :time_reset(_, _) => :times
   }
 }
 
 pub fn Scope.covers(self, pair: Pair) -> Bool {
+  // What came or went with its folder is evidence for nothing else.
+  if pair.is_in_lone_folder { return self is :inside_lone_folder }
+
   match self {
     :everything => true
     :of_kind(kind) => pair.source.has_kind(kind)
+    :empty_folder => pair.is_empty_in_source
+    :named(name) => pair.name() == name
+    :starting_with(prefix) => pair.name().starts_with(prefix)
+    :ending_with(suffix) => pair.name().ends_with(suffix)
+    :hidden_at_top => pair.path.starts_with(".") and not pair.path.has('/')
+    :inside_lone_folder => false
   }
 }
 
@@ -40,14 +60,23 @@ fn exact_if(is_expected: Bool) -> Fit {
 }
 
 fn Effect.fit(self, pair: Pair) -> Fit {
+  if self is :left_out { return fit_of_absence(pair, :copied) }
+  if self is :added { return fit_of_absence(pair, :source) }
+
   :present(source) = pair.source else return :silent
   :present(copied) = pair.copied else return :silent
   match self {
+    :left_out | :added => panic("these were answered above")
     :bits_changed(stripped, added) => fit_of_bits(source, copied, stripped, added)
     :mode_forced(mode) => exact_if(copied.mode == mode)
     :time_converted(conversion) => exact_if(conversion.turns(source.modified, copied.modified))
     :time_reset(earliest, latest) => exact_if(earliest <= copied.modified <= latest)
   }
+}
+
+fn fit_of_absence(pair: Pair, absent_from: Tree) -> Fit {
+  if pair.side(absent_from) is :absent { return :exact }
+  if pair.differs(:names) or pair.is_top() { :silent } else { :contrary }
 }
 
 fn fit_of_bits(source: Entry, copied: Entry, stripped: Mode, added: Mode) -> Fit {

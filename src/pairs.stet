@@ -48,8 +48,14 @@ pub data Pair {
   copied: Side,
   contents: Contents = :unread,
   sharing: Sharing = Sharing {},
+  is_empty_in_source: Bool = false,  // of a folder
+  is_in_lone_folder: Bool = false,   // only one tree has the folder that it's in
   problems: List<Problem> = [],
 }
+
+pub fn Pair.is_top(self) -> Bool { @path == "." }
+
+pub fn Pair.name(self) -> Str { @path.cut_last('/').1 else @path }
 
 // The things that a copy can preserve. A difference is one aspect of one pair.
 pub table Aspect | title: Str {

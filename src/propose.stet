@@ -2,6 +2,7 @@
 // missed one only leaves more leftovers.
 import ./causes { Cause, Effect, Scope }
 import ./guess_modes
+import ./guess_names
 import ./guess_times
 import ./pairs { Aspect, Pair }
 
@@ -14,9 +15,10 @@ fn in_each_scope(guess: fn(Scope) -> List<Effect>) -> List<Cause> {
 
 fn guesses(pairs: [Pair], aspect: Aspect) -> List<Cause> {
   match aspect {
+    :names => guess_names.guesses(pairs)
     :modes => in_each_scope(scope => guess_modes.effects(pairs, scope))
     :times => in_each_scope(scope => guess_times.effects(pairs, scope))
-    :names | :kinds | :contents | :targets | :sharing => []
+    :kinds | :contents | :targets | :sharing => []
   }
 }
 

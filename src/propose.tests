@@ -1,7 +1,7 @@
 import system { FileTime }
 import ./explain { explain }
 import ./pairs { Entry }
-import ./samples { entry, with_modes, with_times }
+import ./samples { entry, extra, kept, missing, with_modes, with_times }
 import ./wording
 
 fn repeated(count: Size, pair: Pair) -> List<Pair> { List.filled(count, pair) }
@@ -73,4 +73,39 @@ test "the furthest times that a disk can hold" {
   source = Entry { ..entry(), modified: FileTime.from_seconds(each(seconds), each(0, 999_999_999)) }
   copied = Entry { ..entry(), modified: FileTime.from_seconds(each(seconds)) }
   expect found(repeated(2, samples.pair(source, copied)), :times).is_empty() == (source == copied)
+}
+
+// The causes for some names, in a tree that's otherwise intact.
+fn found_among_others(pairs: [Pair]) -> List<Text> {
+  others = [kept(".", :folder)] + repeated(9, kept("d", :folder)) + repeated(9, kept("f"))
+  found(others + pairs, :names)
+}
+
+test "names that a pattern excluded" {
+  expect found_among_others([missing("a.log"), missing("d/b.log"), kept("c.log"), missing("x")])
+    == ["Every entry whose name matches *.log was left out +2 -1"]
+  expect found_among_others([missing(".a"), missing(".b"), kept("d/.c")])
+    == ["Every hidden entry in the top folder was left out +2 -0"]
+}
+
+test "kinds that were skipped" {
+  expect found_among_others([missing("a", :pipe), missing("b", :pipe)])
+    == ["Every pipe was left out +2 -0"]
+
+  empty = ["a", "b"].map(path => Pair { ..missing(path, :folder), is_empty_in_source: true })
+  expect found_among_others(empty) == ["Every empty folder was left out +2 -0"]
+}
+
+test "what went with its folder supports no other cause" {
+  folders = [missing("a/.git", :folder), missing("b/.git", :folder)]
+  inside = repeated(20, Pair { ..missing("a/.git/HEAD"), is_in_lone_folder: true })
+  expect found_among_others(folders + inside) == [
+    "Every entry inside a missing folder was left out +20 -0",
+    "Every entry named .git was left out +2 -0",
+  ]
+}
+
+test "litter from another system" {
+  expect found_among_others([extra("._a"), extra("d/._b"), missing("._c")])
+    == ["Every entry whose name matches ._* was added +2 -0"]
 }

@@ -17,3 +17,11 @@ pub fn with_modes(source: Mode, copied: Mode, kind: FileKind = :file) -> Pair {
 pub fn with_times(source_ms: Int, copied_ms: Int, kind: FileKind = :file) -> Pair {
   pair(entry(kind, nanos: source_ms * 1_000_000), entry(kind, nanos: copied_ms * 1_000_000))
 }
+
+pub fn kept(path: Str, kind: FileKind = :file) -> Pair { pair(entry(kind), entry(kind), path) }
+
+pub fn missing(path: Str, kind: FileKind = :file) -> Pair {
+  Pair { ..kept(path, kind), copied: :absent }
+}
+
+pub fn extra(path: Str) -> Pair { Pair { ..kept(path), source: :absent } }

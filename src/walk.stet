@@ -84,7 +84,8 @@ fn Level.look_up(self, edit pair: Pair, tree: Tree, name: Str) -> Side {
 // Finds out all about one name, but for what's below it.
 fn Level.examine(self, name: Str) -> Pair {
   path = if @path == "." { "{name}" } else { "{@path}/{name}" }
-  var pair = Pair { path, source: :absent, copied: :absent }
+  is_in_lone_folder = @source is none or @copied is none
+  var pair = Pair { path, source: :absent, copied: :absent, is_in_lone_folder }
   pair.source = @look_up(edit pair, :source, name)
   pair.copied = @look_up(edit pair, :copied, name)
 
@@ -104,6 +105,7 @@ fn Level.examine(self, name: Str) -> Pair {
 fn Level.enter(self, edit pair: Pair, name: Str) -> Level? {
   source = list_side(edit pair, :source, () => @folder(:source).subfolder(name))
   copied = list_side(edit pair, :copied, () => @folder(:copied).subfolder(name))
+  pair.is_empty_in_source = source is some(listing) and listing.names.is_empty()
   level_for(pair, source, copied)
 }
 

@@ -40,15 +40,24 @@ fn converted(conversion: Conversion) -> Text {
   }
 }
 
-fn subject(scope: Scope) -> Text {
-  match scope {
+fn subject(cause: Cause) -> Text {
+  match cause.scope {
     :everything => "entry"
     :of_kind(kind) => spelling.kind(kind)
+    :empty_folder => "empty folder"
+    :named(name) => "entry named {spelling.name(name)}"
+    :starting_with(prefix) => "entry whose name matches {spelling.name("{prefix}*")}"
+    :ending_with(suffix) => "entry whose name matches {spelling.name("*{suffix}")}"
+    :hidden_at_top => "hidden entry in the top folder"
+    :inside_lone_folder =>
+      "entry inside a {if cause.effect is :added { "new" } else { "missing" }} folder"
   }
 }
 
 pub fn sentence(cause: Cause) -> Text {
   predicate: Text = match cause.effect {
+    :left_out => "was left out"
+    :added => "was added"
     :bits_changed(stripped, 0) => "was stripped of mode {bits(stripped)}"
     :bits_changed(0, added) => "was given mode {bits(added)}"
     :bits_changed(stripped, added) =>
@@ -60,5 +69,5 @@ pub fn sentence(cause: Cause) -> Text {
       "had its time reset to between {spelling.moment(first)} and {spelling.moment(last)}"
   }
 
-  "Every {subject(cause.scope)} {predicate}"
+  "Every {subject(cause)} {predicate}"
 }
