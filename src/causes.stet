@@ -1,7 +1,7 @@
 // The blanket explanations, and what one pair says for or against each.
 import system { FileKind, FileTime }
 import ./conversions { Conversion }
-import ./pairs { Aspect, Entry, Mode, Pair, Tree }
+import ./pairs { Aspect, Entry, Mode, Pair, Replacement, Tree }
 
 // A statement that every entry in the scope has undergone the effect.
 pub data Cause { effect: Effect, scope: Scope = :everything }
@@ -10,6 +10,8 @@ pub data Cause { effect: Effect, scope: Scope = :everything }
 pub type Effect =
   | left_out
   | added
+  | link_followed
+  | link_stored_as_text
   | bits_changed(stripped: Mode, added: Mode)
   | mode_forced(Mode)
   | time_converted(Conversion)
@@ -28,6 +30,7 @@ pub type Scope =
 pub fn Effect.aspect(self) -> Aspect {
   match self {
     :left_out | :added => :names
+    :link_followed | :link_stored_as_text => :kinds
     :bits_changed(_, _) | :mode_forced(_) => :modes
     :time_converted(_) | :time_reset(_, _) => :times
   }
@@ -67,6 +70,8 @@ fn Effect.fit(self, pair: Pair) -> Fit {
   :present(copied) = pair.copied else return :silent
   match self {
     :left_out | :added => panic("these were answered above")
+    :link_followed => fit_of_replacement(pair, :its_target)
+    :link_stored_as_text => fit_of_replacement(pair, :its_text)
     :bits_changed(stripped, added) => fit_of_bits(source, copied, stripped, added)
     :mode_forced(mode) => exact_if(copied.mode == mode)
     :time_converted(conversion) => exact_if(conversion.turns(source.modified, copied.modified))
@@ -77,6 +82,11 @@ fn Effect.fit(self, pair: Pair) -> Fit {
 fn fit_of_absence(pair: Pair, absent_from: Tree) -> Fit {
   if pair.side(absent_from) is :absent { return :exact }
   if pair.differs(:names) or pair.is_top() { :silent } else { :contrary }
+}
+
+fn fit_of_replacement(pair: Pair, expected: Replacement) -> Fit {
+  if pair.replacement is some(found) { return exact_if(found == expected) }
+  if pair.source.has_kind(:link) and pair.copied.has_kind(:link) { :contrary } else { :silent }
 }
 
 fn fit_of_bits(source: Entry, copied: Entry, stripped: Mode, added: Mode) -> Fit {

@@ -1,7 +1,7 @@
 // Compares the bytes of two open files.
 import io
-import ./entries
-import ./pairs { Contents, Entry, Problem, Tree }
+import ./entries { reading }
+import ./pairs { Contents, Entry, Tree }
 
 const chunk_size = 128 * 1024
 
@@ -11,14 +11,12 @@ pub data Input { tree: Tree, file: io.File, entry: Entry }
 // Returns `size` bytes, or fewer at the end of the file.
 fn Input.read(self, at: Int, size: Int) -> List<u8> {
   var bytes = List.filled(size, u8(0))
-  count = @file.read_at(at, edit bytes) catch e { fail Problem { tree: @tree, reason: e.reason } }
+  count = reading(@tree, () => @file.read_at(at, edit bytes))
   bytes.truncate(count)
   bytes
 }
 
-fn Input.check_unchanged(self) {
-  entries.check_unchanged(@file, @entry) catch e { fail Problem { tree: @tree, reason: e.reason } }
-}
+fn Input.check_unchanged(self) { reading(@tree, () => entries.check_unchanged(@file, @entry)) }
 
 // Reads on to the end, since some file systems report a size that isn't the real one.
 fn are_equal(source: Input, copied: Input) -> Bool {

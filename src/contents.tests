@@ -13,5 +13,5 @@ fn input(tree: Tree, bytes: [u8]) -> Input {
 test "a file that's written during the run is unknown, even if it now matches" {
   (source, copied) = (input(:source, "ab"), input(:copied, "a"))
   io.open_to_write("files/copy").add("b")
-  expect compare(source, copied) fails Problem { tree: :copied, reason: :changed }
+  expect compare(source, copied) fails pairs.Problem { tree: :copied, reason: :changed }
 }

@@ -1,9 +1,14 @@
-// Reads one entry of one tree. It works through open folders and follows no link, so a name that's
+// Reads one entry of one tree. Names are looked up in open folders, so one that's
 // swapped during the run can't lead elsewhere, and a path can be of any length.
 import file_details { Opened }
 import io
 import unix { Metadata }
-import ./pairs { Entry, FileId }
+import ./pairs { Entry, FileId, Problem, Tree }
+
+// Runs a step that reads one tree, and turns its failure into a Problem.
+pub fn reading<T: Owned>(tree: Tree, step: fn() -> T fails io.Error) -> T {
+  step() catch e { fail Problem { tree, reason: e.reason } }
+}
 
 fn entry_of(metadata: Metadata) -> Entry {
   Entry {
@@ -19,6 +24,9 @@ fn entry_of(metadata: Metadata) -> Entry {
 }
 
 pub fn describe(opened: any Opened) -> Entry { entry_of(file_details.metadata_of(opened)) }
+
+// Describes what a path leads to, unless it's a dangling link.
+pub fn resolve(path: Path) -> Entry? { entry_of(try file_details.metadata(path, true)) }
 
 // Describes a name from the folder's listing, so it fails if the name has gone since.
 pub fn look_up(folder: io.Folder, name: Str) -> Entry {

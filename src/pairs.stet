@@ -42,14 +42,20 @@ pub data Sharing {
   joined_to: Size? = none,
 }
 
+// What the copy has in place of a link. If it's the link's target, then the pair's `source`
+// describes that target, so that its mode and time are compared too.
+pub type Replacement = its_target | its_text | something_else
+
 pub data Pair {
   path: Text,  // from the top of the trees, which is itself "."
   source: Side,
   copied: Side,
   contents: Contents = :unread,
   sharing: Sharing = Sharing {},
+  replacement: Replacement? = none,
   is_empty_in_source: Bool = false,  // of a folder
   is_in_lone_folder: Bool = false,   // only one tree has the folder that it's in
+  is_behind_link: Bool = false,      // it's below a link that was replaced by its target
   problems: List<Problem> = [],
 }
 
@@ -90,7 +96,8 @@ pub fn Pair.outcome(self, aspect: Aspect) -> Outcome {
 
   is_link = source.kind is :link
   match aspect {
-    :names | :kinds => :kept
+    :names => :kept
+    :kinds => kept_if(@replacement != :its_target)
     :contents => contents_outcome(source, copied, @contents)
     :modes => if is_link { :not_applicable } else { kept_if(source.mode == copied.mode) }
     :times => kept_if(source.modified == copied.modified)

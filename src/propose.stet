@@ -16,9 +16,10 @@ fn in_each_scope(guess: fn(Scope) -> List<Effect>) -> List<Cause> {
 fn guesses(pairs: [Pair], aspect: Aspect) -> List<Cause> {
   match aspect {
     :names => guess_names.guesses(pairs)
+    :kinds => [Cause { effect: :link_followed }, Cause { effect: :link_stored_as_text }]
     :modes => in_each_scope(scope => guess_modes.effects(pairs, scope))
     :times => in_each_scope(scope => guess_times.effects(pairs, scope))
-    :kinds | :contents | :targets | :sharing => []
+    :contents | :targets | :sharing => []
   }
 }
 

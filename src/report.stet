@@ -11,6 +11,16 @@ fn describe_side(side: Side) -> Str {
   if side is :present(entry) { spelling.kind(entry.kind) } else { "entry" }
 }
 
+fn describe_kinds(pair: Pair) -> Text {
+  now = describe_side(pair.copied)
+  match pair.replacement {
+    some(:its_target) => "link became a {now} that matches its target"
+    some(:its_text) => "link became a file that holds its target's name"
+    some(:something_else) => "link became a {now} that doesn't match its target"
+    none => "{describe_side(pair.source)} became a {now}"
+  }
+}
+
 fn describe_contents(source: Entry, copied: Entry) -> Text {
   if source.kind is not :file {
     return "device {source.device_numbers} became {copied.device_numbers}"
@@ -43,7 +53,7 @@ fn describe(pairs: [Pair], pair: Pair, aspect: Aspect) -> Text {
   :present(copied) = pair.copied else panic("an unreadable copy can't differ")
   match aspect {
     :names => panic("a name that's in both trees can't differ")
-    :kinds => "{spelling.kind(source.kind)} became a {spelling.kind(copied.kind)}"
+    :kinds => describe_kinds(pair)
     :contents => describe_contents(source, copied)
     :modes => "mode {spelling.mode(source.mode)} became {spelling.mode(copied.mode)}"
     :times => "time {spelling.moment(source.modified)} became {spelling.moment(copied.modified)}"

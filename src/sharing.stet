@@ -4,7 +4,9 @@ import ./pairs { FileId, Pair, Sharing, Tree }
 
 // A name that's missing or has changed kind is a difference already. It's left out here, so that it
 // doesn't make another for each name that it shared a file with.
+// So is one behind a link, which the source doesn't really have.
 fn shared_file(pair: Pair, tree: Tree) -> FileId? {
+  if pair.is_behind_link { return none }
   :present(entry) = pair.side(tree) else return none
   if entry.has_other_names and pair.outcome(:kinds) is :kept { entry.id } else { none }
 }

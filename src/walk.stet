@@ -2,6 +2,7 @@
 import io
 import ./contents { Input }
 import ./entries { Listing }
+import ./follow { Substitute }
 import ./pairs { Pair, Problem, Side, Tree }
 import ./sharing
 
@@ -10,11 +11,12 @@ type Level {
   path: Text,
   source: Listing?,
   copied: Listing?,
+  is_behind_link: Bool,
   subfolders: List<(Text, Size)> = [],  // the name and the pair of each that's left, last first
 }
 
 fn note(edit pair: Pair, tree: Tree, failure: io.Error) {
-  pair.problems.push(Problem { tree, reason: failure.reason })
+  pair.problems.push_unique(Problem { tree, reason: failure.reason })
 }
 
 // Opens one side of a pair, if that's a regular file.
@@ -44,7 +46,8 @@ fn may_be_folder(side: Side) -> Bool { side is :unreadable or side.has_kind(:fol
 fn level_for(pair: Pair, take source: Listing?, take copied: Listing?) -> Level? {
   if source is none and may_be_folder(pair.source) { return none }
   if copied is none and may_be_folder(pair.copied) { return none }
-  Level { path: pair.path, source, copied }
+  is_behind_link = pair.is_behind_link or pair.replacement == :its_target
+  Level { path: pair.path, source, copied, is_behind_link }
 }
 
 fn Level.listing(self, tree: Tree) -> read Listing? {
@@ -81,40 +84,57 @@ fn Level.look_up(self, edit pair: Pair, tree: Tree, name: Str) -> Side {
   :present(entry)
 }
 
-// Finds out all about one name, but for what's below it.
-fn Level.examine(self, name: Str) -> Pair {
-  path = if @path == "." { "{name}" } else { "{@path}/{name}" }
-  is_in_lone_folder = @source is none or @copied is none
-  var pair = Pair { path, source: :absent, copied: :absent, is_in_lone_folder }
-  pair.source = @look_up(edit pair, :source, name)
-  pair.copied = @look_up(edit pair, :copied, name)
-
+fn Level.compare(self, edit pair: Pair, name: Str, source_top: Path) {
   // A file is opened even if there's nothing to compare it with, to learn if it's unreadable.
   source = open_side(edit pair, :source, () => @folder(:source).open(name))
   copied = open_side(edit pair, :copied, () => @folder(:copied).open(name))
   if source is some(original) and copied is some(duplicate) {
-    pair.contents = contents.compare(original, duplicate) catch problem {
-      pair.problems.push(problem)
-      :unread
-    }
+    pair.contents = contents.compare(original, duplicate)
   }
 
+  if pair.source.has_kind(:link) and pair.copied is :present(entry) and entry.kind is not :link {
+    follow.identify(edit pair, source_top, Substitute { folder: @folder(:copied), name, entry })
+  }
+}
+
+// Finds out all about one name, but for what's below it.
+fn Level.examine(self, name: Str, source_top: Path) -> Pair {
+  path = if @path == "." { "{name}" } else { "{@path}/{name}" }
+  is_in_lone_folder = @source is none or @copied is none
+  var pair = Pair {
+    path,
+    source: :absent,
+    copied: :absent,
+    is_in_lone_folder,
+    is_behind_link: @is_behind_link,
+  }
+
+  pair.source = @look_up(edit pair, :source, name)
+  pair.copied = @look_up(edit pair, :copied, name)
+
+  @compare(edit pair, name, source_top) catch problem { pair.problems.push_unique(problem) }
   pair
 }
 
-fn Level.enter(self, edit pair: Pair, name: Str) -> Level? {
-  source = list_side(edit pair, :source, () => @folder(:source).subfolder(name))
+fn Level.enter(self, edit pair: Pair, name: Str, source_top: Path) -> Level? {
+  source = if pair.replacement == :its_target {
+    target = follow.path_through(source_top, pair.path)
+    list_side(edit pair, :source, () => io.Folder.open_to_read(target))
+  } else {
+    list_side(edit pair, :source, () => @folder(:source).subfolder(name))
+  }
+
   copied = list_side(edit pair, :copied, () => @folder(:copied).subfolder(name))
   pair.is_empty_in_source = source is some(listing) and listing.names.is_empty()
   level_for(pair, source, copied)
 }
 
 // The levels are in a list, and not on the stack, because a tree can be of any depth.
-type Walk { pairs: List<Pair>, levels: List<Level> = [] }
+type Walk { source_top: Path, pairs: List<Pair>, levels: List<Level> = [] }
 
 fn Walk.visit(edit self, take level: Level) {
   for name in level.names() {
-    pair = level.examine(name)
+    pair = level.examine(name, @source_top)
     if pair.has_folder() { level.subfolders.push((name, @pairs.size)) }
     @pairs.push(pair)
   }
@@ -127,7 +147,7 @@ fn Walk.finish(edit self) {
   loop {
     var level = @levels.pop() else return
     (name, at) = level.subfolders.pop() else continue
-    inner = level.enter(edit @pairs[at], name)
+    inner = level.enter(edit @pairs[at], name, @source_top)
 
     // Dropping a level closes its folders, so a long chain of folders takes few descriptors.
     if not level.subfolders.is_empty() { @levels.push(level) }
@@ -163,7 +183,7 @@ pub fn walk(source_top: Path, copied_top: Path) -> List<Pair> {
   copied = list_side(edit top, :copied, () => io.Folder.open_to_read(copied_top))
   level = level_for(top, source, copied) else return [top]
 
-  var state = Walk { pairs: [top] }
+  var state = Walk { source_top, pairs: [top] }
   state.visit(level)
   state.finish()
   sharing.compare(edit state.pairs)

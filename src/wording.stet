@@ -1,5 +1,5 @@
 // Puts a cause into words.
-import ./causes { Cause, Scope }
+import ./causes { Cause, Effect }
 import ./conversions { Conversion }
 import ./pairs { Mode }
 import ./spelling
@@ -40,9 +40,14 @@ fn converted(conversion: Conversion) -> Text {
   }
 }
 
+table noun(effect: Effect) -> Str {
+  :link_followed or :link_stored_as_text => "link"
+  else                                   => "entry"
+}
+
 fn subject(cause: Cause) -> Text {
   match cause.scope {
-    :everything => "entry"
+    :everything => noun(cause.effect)
     :of_kind(kind) => spelling.kind(kind)
     :empty_folder => "empty folder"
     :named(name) => "entry named {spelling.name(name)}"
@@ -58,6 +63,8 @@ pub fn sentence(cause: Cause) -> Text {
   predicate: Text = match cause.effect {
     :left_out => "was left out"
     :added => "was added"
+    :link_followed => "was replaced by its target"
+    :link_stored_as_text => "was replaced by a file that holds its target's name"
     :bits_changed(stripped, 0) => "was stripped of mode {bits(stripped)}"
     :bits_changed(0, added) => "was given mode {bits(added)}"
     :bits_changed(stripped, added) =>

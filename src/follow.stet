@@ -1,0 +1,66 @@
+// Finds out whether what the copy has in place of a link is that link's target. This is the only
+// module that follows a link, and the target may be outside the source, as it was for the copying
+// tool.
+import file_details
+import io
+import ./contents { Input }
+import ./entries { reading }
+import ./pairs { Entry, Pair }
+
+// A path that leads through the links at and above `below`.
+pub fn path_through(source_top: Path, below: Str) -> Path {
+  path = source_top.inside(below) else panic("a path from listings is a safe relative one")
+  path.any_links()
+}
+
+// What the copy has in a link's place.
+pub data Substitute { folder: read io.Folder, name: Str, entry: Entry }
+
+// Some tools store a link as a file that holds the target's name.
+fn Substitute.holds_text(self, text: [u8]) -> Bool {
+  @entry.kind is :file
+    and @entry.size == text.size
+    and reading(:copied, () => @folder.read(@name, text.size)) == text
+}
+
+fn Substitute.matches_file(self, path: Path, target: Entry) -> Bool {
+  if target.size != @entry.size { return false }
+  source = Input {
+    tree: :source,
+    file: reading(:source, () => file_details.open_regular_file(path)),
+    entry: target,
+  }
+
+  copied = Input { tree: :copied, file: reading(:copied, () => @folder.open(@name)), entry: @entry }
+  contents.compare(source, copied) is :same
+}
+
+// What's in the two folders is compared later, entry by entry. This only tells a copy of the target
+// from an unrelated folder.
+fn Substitute.matches_folder(self, path: Path) -> Bool {
+  source_names = Set.of(reading(:source, () => io.list_names(path)))
+  copied_names = Set.of(reading(:copied, () => @folder.list_names(@name)))
+  source_names == copied_names or source_names.has_any(copied_names)
+}
+
+fn Substitute.matches(self, path: Path, target: Entry) -> Bool {
+  target.kind == @entry.kind and match target.kind {
+    :file => @matches_file(path, target)
+    :folder => @matches_folder(path)
+    else => target.device_numbers == @entry.device_numbers
+  }
+}
+
+// Sets the `replacement` of a pair whose source is a link, or fails with a Problem.
+pub fn identify(edit pair: Pair, source_top: Path, substitute: Substitute) {
+  path = path_through(source_top, pair.path)
+  if pair.source is :present(link) and substitute.holds_text(link.target) {
+    pair.replacement = :its_text
+  } else if reading(:source, () => entries.resolve(path)) is some(target)
+      and substitute.matches(path, target) {
+    pair.replacement = :its_target
+    pair.source = :present(target)
+  } else {
+    pair.replacement = :something_else
+  }
+}

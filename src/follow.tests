@@ -1,0 +1,55 @@
+import system { FakeDisk }
+import ./causes { Cause }
+import ./trees { level_times, make_file, make_folder, make_link, set_mode }
+import ./walk { walk }
+
+with Fs, Disk, FileInfo, FileControl = FakeDisk.new()
+
+const followed = Cause { effect: :link_followed }
+
+fn at(path: Str) -> Pair {
+  pairs = walk("s", "c")
+  pairs.first_where(pair => pair.path == path) else panic("the walk missed a path")
+}
+
+test "a file in a link's place is compared with the target, even outside the source" {
+  make_file("outside/a", "data")
+  for name in ["same", "other", "text", "kept"] { make_link("s/{name}", "../outside/a") }
+  make_link("s/dangling", "nowhere")
+  make_link("c/kept", "../outside/a")
+  make_file("c/same", "data")
+  make_file("c/other", "date")
+  make_file("c/text", "../outside/a")
+  make_file("c/dangling", "data")
+  set_mode("c/same", 0o600)
+
+  expect followed.explains(at("same")) and at("same").differs(:modes)
+  expect Cause { effect: :link_stored_as_text }.explains(at("text"))
+  expect ["other", "text", "kept", "dangling"].all(name => followed.is_contradicted_by(at(name)))
+}
+
+test "a folder in a link's place is compared entry by entry" {
+  for path in ["s/d/a", "s/d/b", "c/l/a"] { make_file(path) }
+  make_file("c/l/b", "damaged")
+  for name in ["l", "hollow"] { make_link("s/{name}", "d") }
+  make_folder("c/hollow")
+
+  expect followed.explains(at("l")) and followed.is_contradicted_by(at("hollow"))
+  expect at("l/a").contents is :same and at("l/b").differs(:contents)
+}
+
+test "a link to its own folder is followed only as deep as the copy goes" {
+  make_link("s/l", ".")
+  make_folder("c/l/l/l")
+  expect walk("s", "c").map(pair => pair.path).join(" ") == ". l l/l l/l/l"
+}
+
+test "an unreadable target is unknown, and counts neither way" {
+  make_file("outside/a")
+  make_link("s/l", "../outside/a")
+  make_file("c/l")
+  set_mode("outside/a", 0)
+
+  expect at("l").problems.map(problem => (problem.tree, problem.reason)) == [(:source, :denied)]
+  expect not followed.explains(at("l")) and not followed.is_contradicted_by(at("l"))
+}
