@@ -16,6 +16,8 @@ pub type Effect =
   | mode_forced(Mode)
   | time_converted(Conversion)
   | time_reset(earliest: FileTime, latest: FileTime)
+  | target_rewritten(from: List<u8>, to: List<u8>)
+  | hard_link_broken
 
 pub type Scope =
   | everything
@@ -33,6 +35,8 @@ pub fn Effect.aspect(self) -> Aspect {
     :link_followed | :link_stored_as_text => :kinds
     :bits_changed(_, _) | :mode_forced(_) => :modes
     :time_converted(_) | :time_reset(_, _) => :times
+    :target_rewritten(_, _) => :targets
+    :hard_link_broken => :sharing
   }
 }
 
@@ -76,6 +80,13 @@ fn Effect.fit(self, pair: Pair) -> Fit {
     :mode_forced(mode) => exact_if(copied.mode == mode)
     :time_converted(conversion) => exact_if(conversion.turns(source.modified, copied.modified))
     :time_reset(earliest, latest) => exact_if(earliest <= copied.modified <= latest)
+    :target_rewritten(from, to) => {
+      rest = source.target.strip_prefix(from) else return :silent
+      exact_if(copied.target.strip_prefix(to) == rest)
+    }
+    :hard_link_broken if pair.sharing.names_in_source > 1 =>
+      exact_if(pair.sharing.names_in_copy == 1)
+    :hard_link_broken => :silent
   }
 }
 

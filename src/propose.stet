@@ -3,6 +3,7 @@
 import ./causes { Cause, Effect, Scope }
 import ./guess_modes
 import ./guess_names
+import ./guess_targets
 import ./guess_times
 import ./pairs { Aspect, Pair }
 
@@ -19,7 +20,9 @@ fn guesses(pairs: [Pair], aspect: Aspect) -> List<Cause> {
     :kinds => [Cause { effect: :link_followed }, Cause { effect: :link_stored_as_text }]
     :modes => in_each_scope(scope => guess_modes.effects(pairs, scope))
     :times => in_each_scope(scope => guess_times.effects(pairs, scope))
-    :contents | :targets | :sharing => []
+    :targets => guess_targets.effects(pairs).map(effect => Cause { effect })
+    :sharing => [Cause { effect: :hard_link_broken }]
+    :contents => []
   }
 }
 

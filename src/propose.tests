@@ -1,7 +1,7 @@
 import system { FileTime }
 import ./explain { explain }
-import ./pairs { Entry }
-import ./samples { entry, extra, kept, missing, with_modes, with_times }
+import ./pairs { Entry, Sharing }
+import ./samples { entry, extra, kept, missing, with_modes, with_targets, with_times }
 import ./wording
 
 fn repeated(count: Size, pair: Pair) -> List<Pair> { List.filled(count, pair) }
@@ -108,4 +108,36 @@ test "what went with its folder supports no other cause" {
 test "litter from another system" {
   expect found_among_others([extra("._a"), extra("d/._b"), missing("._c")])
     == ["Every entry whose name matches ._* was added +2 -0"]
+}
+
+test "targets that were moved to another folder" {
+  pairs = [
+    with_targets("/old/a", "/srv/gold/a"),
+    with_targets("/old/d/", "/srv/gold/d/"),
+    with_targets("/old/c", "/old/c"),
+    with_targets("/older", "/older"),
+  ]
+  expect found(pairs, :targets)
+    == ["Every link whose target starts with /old/ had that changed to /srv/gold/ +2 -1"]
+}
+
+test "targets that were given a prefix" {
+  pairs = [with_targets("a", "/munged/a"), with_targets("/b", "/munged//b")]
+  expect found(pairs, :targets) == ["Every link had /munged/ put before its target +2 -0"]
+}
+
+fn target_of(slashes: [Bool]) -> Text {
+  slashes.map(is_slash => if is_slash { "/" } else { "a" }).join("")
+}
+
+test "any two links that changed alike have a cause" (before: List<Bool>, after: List<Bool>) {
+  pair = with_targets(target_of(before), target_of(after))
+  expect found(repeated(2, pair), :targets).is_empty() == (before == after)
+}
+
+test "hard links that were broken" {
+  broken = Pair { ..kept("a"), sharing: Sharing { names_in_source: 3, parted_from: 0 } }
+  intact = Pair { ..kept("b"), sharing: Sharing { names_in_source: 2, names_in_copy: 2 } }
+  expect found(repeated(3, broken) + repeated(2, intact) + [kept("c")], :sharing)
+    == ["Every name that shared a file was given a file of its own +3 -2"]
 }

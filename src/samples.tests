@@ -25,3 +25,7 @@ pub fn missing(path: Str, kind: FileKind = :file) -> Pair {
 }
 
 pub fn extra(path: Str) -> Pair { Pair { ..kept(path), source: :absent } }
+
+pub fn with_targets(source: [u8], copied: [u8]) -> Pair {
+  pair(Entry { ..entry(:link), target: source }, Entry { ..entry(:link), target: copied })
+}

@@ -41,6 +41,8 @@ fn converted(conversion: Conversion) -> Text {
 }
 
 table noun(effect: Effect) -> Str {
+  :hard_link_broken                      => "name that shared a file"
+  :target_rewritten(_, _)                => "link"
   :link_followed or :link_stored_as_text => "link"
   else                                   => "entry"
 }
@@ -69,6 +71,10 @@ pub fn sentence(cause: Cause) -> Text {
     :bits_changed(0, added) => "was given mode {bits(added)}"
     :bits_changed(stripped, added) =>
       "was stripped of mode {bits(stripped)}, and given {bits(added)}"
+    :hard_link_broken => "was given a file of its own"
+    :target_rewritten([], to) => "had {spelling.target(to)} put before its target"
+    :target_rewritten(from, to) =>
+      "whose target starts with {spelling.target(from)} had that changed to {spelling.target(to)}"
     :mode_forced(mode) => "had its mode set to {spelling.mode(mode)}"
     :time_converted(conversion) => "had its time {converted(conversion)}"
     :time_reset(first, last) if first == last => "had its time reset to {spelling.moment(first)}"
