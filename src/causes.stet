@@ -12,6 +12,9 @@ pub type Effect =
   | added
   | link_followed
   | link_stored_as_text
+  | cut_to(bytes: Int)
+  | lf_to_crlf
+  | crlf_to_lf
   | bits_changed(stripped: Mode, added: Mode)
   | mode_forced(Mode)
   | time_converted(Conversion)
@@ -33,6 +36,7 @@ pub fn Effect.aspect(self) -> Aspect {
   match self {
     :left_out | :added => :names
     :link_followed | :link_stored_as_text => :kinds
+    :cut_to(_) | :lf_to_crlf | :crlf_to_lf => :contents
     :bits_changed(_, _) | :mode_forced(_) => :modes
     :time_converted(_) | :time_reset(_, _) => :times
     :target_rewritten(_, _) => :targets
@@ -76,6 +80,11 @@ fn Effect.fit(self, pair: Pair) -> Fit {
     :left_out | :added => panic("these were answered above")
     :link_followed => fit_of_replacement(pair, :its_target)
     :link_stored_as_text => fit_of_replacement(pair, :its_text)
+    :cut_to(size) if source.size > size =>
+      exact_if(pair.contents is :cut_short and copied.size == size)
+    :lf_to_crlf if pair.source_endings.has_lf => exact_if(pair.contents is :now_crlf)
+    :crlf_to_lf if pair.source_endings.has_crlf => exact_if(pair.contents is :now_lf)
+    :cut_to(_) | :lf_to_crlf | :crlf_to_lf => :silent
     :bits_changed(stripped, added) => fit_of_bits(source, copied, stripped, added)
     :mode_forced(mode) => exact_if(copied.mode == mode)
     :time_converted(conversion) => exact_if(conversion.turns(source.modified, copied.modified))

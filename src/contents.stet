@@ -1,9 +1,12 @@
 // Compares the bytes of two open files.
 import io
 import ./entries { reading }
-import ./pairs { Contents, Entry, Tree }
+import ./pairs { Contents, Entry, LineEndings, Tree }
 
 const chunk_size = 128 * 1024
+
+// A file is taken for text if this much of it has no zero byte.
+const text_sample_size = 8000
 
 // An open regular file. Its methods fail with a Problem, which says what tree it's in.
 pub data Input { tree: Tree, file: io.File, entry: Entry }
@@ -18,21 +21,63 @@ fn Input.read(self, at: Int, size: Int) -> List<u8> {
 
 fn Input.check_unchanged(self) { reading(@tree, () => entries.check_unchanged(@file, @entry)) }
 
+// A small file takes one read, into a buffer of about its size.
+fn Input.step(self) -> Int {
+  if @entry.size < chunk_size { max(@entry.size + 1, 512) } else { chunk_size }
+}
+
+fn line_endings(start: [u8]) -> LineEndings {
+  sample = start.first_items(text_sample_size)
+  if sample.has(0) { return LineEndings {} }
+  if not sample.has('\r') { return LineEndings { has_lf: sample.has('\n') } }
+  LineEndings { has_lf: sample.replace("\r\n", "").has('\n'), has_crlf: sample.contains("\r\n") }
+}
+
+pub data Comparison { contents: Contents, source_endings: LineEndings }
+
 // Reads on to the end, since some file systems report a size that isn't the real one.
-fn are_equal(source: Input, copied: Input) -> Bool {
-  step = if source.entry.size < chunk_size { max(source.entry.size + 1, 512) } else { chunk_size }
-  var at = 0
+fn compare_bytes(source: Input, copied: Input) -> Comparison {
+  step = source.step()
+  var at = 0, source_endings = LineEndings {}
   loop {
-    chunk = source.read(at, step)
-    if chunk != copied.read(at, step) { return false }
-    if chunk.size < step { return true }
+    (expected, found) = (source.read(at, step), copied.read(at, step))
+    if at == 0 { source_endings = line_endings(expected) }
+    if found != expected {
+      contents: Contents = if expected.starts_with(found) { :cut_short } else { :different }
+      return Comparison { contents, source_endings }
+    }
+
+    if expected.size < step { return Comparison { contents: :same, source_endings } }
     at += step
   }
 }
 
-pub fn compare(source: Input, copied: Input) -> Contents {
-  contents: Contents = if are_equal(source, copied) { :same } else { :different }
+// Whether the copy is just the source with every line given this ending.
+fn is_converted(source: Input, copied: Input, ending: [u8]) -> Bool {
+  step = source.step()
+  var source_at = 0, copied_at = 0
+  loop {
+    var chunk = source.read(source_at, step)
+    is_last = chunk.size < step
+    if not is_last and chunk.ends_with("\r") { _ = chunk.pop() }  // Its LF may be in the next one.
+
+    expected = chunk.replace("\r\n", "\n").replace("\n", ending)
+    if is_last { return copied.read(copied_at, expected.size + 1) == expected }
+    if copied.read(copied_at, expected.size) != expected { return false }
+    source_at += chunk.size
+    copied_at += expected.size
+  }
+}
+
+pub fn compare(source: Input, copied: Input) -> Comparison {
+  var found = compare_bytes(source, copied)
+  if found.contents is :different {
+    has_grown = copied.entry.size > source.entry.size
+    if has_grown and is_converted(source, copied, "\r\n") { found.contents = :now_crlf }
+    if not has_grown and is_converted(source, copied, "\n") { found.contents = :now_lf }
+  }
+
   source.check_unchanged()
   copied.check_unchanged()
-  contents
+  found
 }

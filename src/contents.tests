@@ -15,3 +15,24 @@ test "a file that's written during the run is unknown, even if it now matches" {
   io.open_to_write("files/copy").add("b")
   expect compare(source, copied) fails pairs.Problem { tree: :copied, reason: :changed }
 }
+
+fn compared(source: [u8], copied: [u8]) -> Contents {
+  compare(input(:source, source), input(:copied, copied)).contents
+}
+
+test "how two files differ, wherever a chunk ends" {
+  start = "x".repeat(each(0, chunk_size - 2, chunk_size - 1, chunk_size))
+  expect compared("{start}ab", start) == :cut_short
+  expect compared(start, "{start}ab") == :different
+  expect compared("{start}\r\na\n\r", "{start}\r\na\r\n\r") == :now_crlf
+  expect compared("{start}\r\na\n\r", "{start}\na\n\r") == :now_lf
+  expect compared("{start}\na", "{start}\r\nb") == :different
+  expect compared("{start}\n", "{start}\r\nmore") == :different
+}
+
+test "line endings" {
+  expect line_endings("a\n") == LineEndings { has_lf: true }
+  expect line_endings("a\r\n") == LineEndings { has_crlf: true }
+  expect line_endings("a\r\n\n") == LineEndings { has_lf: true, has_crlf: true }
+  expect line_endings("a\n\0") == LineEndings {}
+}

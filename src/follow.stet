@@ -32,7 +32,7 @@ fn Substitute.matches_file(self, path: Path, target: Entry) -> Bool {
   }
 
   copied = Input { tree: :copied, file: reading(:copied, () => @folder.open(@name)), entry: @entry }
-  contents.compare(source, copied) is :same
+  contents.compare(source, copied).contents is :same
 }
 
 // What's in the two folders is compared later, entry by entry. This only tells a copy of the target

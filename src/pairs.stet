@@ -31,7 +31,10 @@ pub table Tree | title: Str {
 pub data Problem { tree: Tree, reason: FsError }
 
 // How the bytes of two regular files compare. They're unread until both have been read through.
-pub type Contents = unread | same | different
+pub type Contents = unread | same | cut_short | now_crlf | now_lf | different
+
+// How the lines at the start of a text file end. Any other file has neither ending.
+pub data LineEndings { has_lf: Bool = false, has_crlf: Bool = false }
 
 // How many names share this one's file, itself included. If the trees disagree on which they are,
 // it has the position of a pair that shows it.
@@ -51,6 +54,7 @@ pub data Pair {
   source: Side,
   copied: Side,
   contents: Contents = :unread,
+  source_endings: LineEndings = LineEndings {},
   sharing: Sharing = Sharing {},
   replacement: Replacement? = none,
   is_empty_in_source: Bool = false,  // of a folder

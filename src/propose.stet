@@ -6,6 +6,7 @@ import ./guess_names
 import ./guess_targets
 import ./guess_times
 import ./pairs { Aspect, Pair }
+import ./votes { commonest }
 
 // Tools often treat the modes or times of folders and links differently from those of files.
 const kind_scopes: List<Scope> = [:everything, :of_kind(:file), :of_kind(:folder), :of_kind(:link)]
@@ -14,15 +15,26 @@ fn in_each_scope(guess: fn(Scope) -> List<Effect>) -> List<Cause> {
   kind_scopes.flat_map(scope => guess(scope).map(effect => Cause { effect, scope }))
 }
 
+fn effects_on_contents(pairs: [Pair]) -> List<Effect> {
+  var cuts = Map<Effect, Int>()
+  for pair in pairs {
+    if pair.contents is :cut_short and pair.copied is :present(file) {
+      cuts.increment(:cut_to(file.size))
+    }
+  }
+
+  commonest(cuts) + [:lf_to_crlf, :crlf_to_lf]
+}
+
 fn guesses(pairs: [Pair], aspect: Aspect) -> List<Cause> {
   match aspect {
     :names => guess_names.guesses(pairs)
     :kinds => [Cause { effect: :link_followed }, Cause { effect: :link_stored_as_text }]
+    :contents => effects_on_contents(pairs).map(effect => Cause { effect })
     :modes => in_each_scope(scope => guess_modes.effects(pairs, scope))
     :times => in_each_scope(scope => guess_times.effects(pairs, scope))
     :targets => guess_targets.effects(pairs).map(effect => Cause { effect })
     :sharing => [Cause { effect: :hard_link_broken }]
-    :contents => []
   }
 }
 

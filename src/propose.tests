@@ -1,6 +1,6 @@
 import system { FileTime }
 import ./explain { explain }
-import ./pairs { Entry, Sharing }
+import ./pairs { Contents, Entry, LineEndings, Sharing }
 import ./samples { entry, extra, kept, missing, with_modes, with_targets, with_times }
 import ./wording
 
@@ -140,4 +140,25 @@ test "hard links that were broken" {
   intact = Pair { ..kept("b"), sharing: Sharing { names_in_source: 2, names_in_copy: 2 } }
   expect found(repeated(3, broken) + repeated(2, intact) + [kept("c")], :sharing)
     == ["Every name that shared a file was given a file of its own +3 -2"]
+}
+
+fn with_sizes(source: Int, copied: Int, contents: Contents) -> Pair {
+  Pair {
+    ..samples.pair(Entry { ..entry(), size: source }, Entry { ..entry(), size: copied }),
+    contents,
+  }
+}
+
+test "files that were cut off at one size" {
+  pairs = repeated(3, with_sizes(9, 4, :cut_short))
+    + [with_sizes(4, 4, :same), with_sizes(5, 5, :same), with_sizes(9, 4, :different)]
+  expect found(pairs, :contents) == ["Every file of over 4 bytes was cut off there +3 -2"]
+}
+
+test "converted line endings don't excuse the damage to a binary file" {
+  text = Pair { ..kept("a"), source_endings: LineEndings { has_lf: true } }
+  pairs = repeated(2, Pair { ..text, contents: :now_crlf })
+    + [text, kept("binary"), Pair { ..kept("damaged"), contents: :now_crlf }]
+  expect found(pairs, :contents)
+    == ["Every text file had its LF line endings turned into CR LF +2 -1"]
 }

@@ -89,7 +89,8 @@ fn Level.compare(self, edit pair: Pair, name: Str, source_top: Path) {
   source = open_side(edit pair, :source, () => @folder(:source).open(name))
   copied = open_side(edit pair, :copied, () => @folder(:copied).open(name))
   if source is some(original) and copied is some(duplicate) {
-    pair.contents = contents.compare(original, duplicate)
+    found = contents.compare(original, duplicate)
+    (pair.contents, pair.source_endings) = (found.contents, found.source_endings)
   }
 
   if pair.source.has_kind(:link) and pair.copied is :present(entry) and entry.kind is not :link {

@@ -41,6 +41,8 @@ fn converted(conversion: Conversion) -> Text {
 }
 
 table noun(effect: Effect) -> Str {
+  :cut_to(_)                             => "file"
+  :lf_to_crlf or :crlf_to_lf             => "text file"
   :hard_link_broken                      => "name that shared a file"
   :target_rewritten(_, _)                => "link"
   :link_followed or :link_stored_as_text => "link"
@@ -67,6 +69,10 @@ pub fn sentence(cause: Cause) -> Text {
     :added => "was added"
     :link_followed => "was replaced by its target"
     :link_stored_as_text => "was replaced by a file that holds its target's name"
+    :cut_to(0) => "was emptied"
+    :cut_to(size) => "of over {size.with_noun("byte", "bytes")} was cut off there"
+    :lf_to_crlf => "had its LF line endings turned into CR LF"
+    :crlf_to_lf => "had its CR LF line endings turned into LF"
     :bits_changed(stripped, 0) => "was stripped of mode {bits(stripped)}"
     :bits_changed(0, added) => "was given mode {bits(added)}"
     :bits_changed(stripped, added) =>
