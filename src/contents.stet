@@ -26,6 +26,12 @@ fn Input.step(self) -> Int {
   if @entry.size < chunk_size { max(@entry.size + 1, 512) } else { chunk_size }
 }
 
+// Reads the whole file, just to learn whether it can be read.
+pub fn Input.check_readable(self) {
+  reading(@tree, () => @file.read_with(_ => {}))
+  @check_unchanged()
+}
+
 fn line_endings(start: [u8]) -> LineEndings {
   sample = start.first_items(text_sample_size)
   if sample.has(0) { return LineEndings {} }

@@ -60,6 +60,7 @@ pub fn identify(edit pair: Pair, source_top: Path, substitute: Substitute) {
       and substitute.matches(path, target) {
     pair.replacement = :its_target
     pair.source = :present(target)
+    if target.kind is :file { pair.contents = :same }
   } else {
     pair.replacement = :something_else
   }

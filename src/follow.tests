@@ -24,6 +24,7 @@ test "a file in a link's place is compared with the target, even outside the sou
   set_mode("c/same", 0o600)
 
   expect followed.explains(at("same")) and at("same").differs(:modes)
+  expect at("same").outcome(:contents) == :kept
   expect Cause { effect: :link_stored_as_text }.explains(at("text"))
   expect ["other", "text", "kept", "dangling"].all(name => followed.is_contradicted_by(at(name)))
 }

@@ -15,26 +15,29 @@ type Level {
   subfolders: List<(Text, Size)> = [],  // the name and the pair of each that's left, last first
 }
 
-fn note(edit pair: Pair, tree: Tree, failure: io.Error) {
-  pair.problems.push_unique(Problem { tree, reason: failure.reason })
-}
+fn note(edit pair: Pair, problem: Problem) { pair.problems.push_unique(problem) }
 
 // Opens one side of a pair, if that's a regular file.
 fn open_side(edit pair: Pair, tree: Tree, open: fn() -> io.File fails io.Error) -> Input? {
   entry = try pair.side(tree).of_kind(:file)
   file = open() catch e {
-    note(edit pair, tree, e)
+    note(edit pair, Problem { tree, reason: e.reason })
     return none
   }
 
   Input { tree, file, entry }
 }
 
+fn read_side(edit pair: Pair, input: Input?) {
+  file = input else return
+  file.check_readable() catch problem { note(edit pair, problem) }
+}
+
 // Lists one side of a pair, if that's a folder.
 fn list_side(edit pair: Pair, tree: Tree, open: fn() -> io.Folder fails io.Error) -> Listing? {
   entry = try pair.side(tree).of_kind(:folder)
   entries.list(open(), entry) catch e {
-    note(edit pair, tree, e)
+    note(edit pair, Problem { tree, reason: e.reason })
     return none
   }
 }
@@ -77,24 +80,34 @@ fn Level.look_up(self, edit pair: Pair, tree: Tree, name: Str) -> Side {
   listing = @listing(tree) else return :absent
   if not listing.names.has(name) { return :absent }
   entry = entries.look_up(listing.folder, name) catch e {
-    note(edit pair, tree, e)
+    note(edit pair, Problem { tree, reason: e.reason })
     return :unreadable
   }
 
   :present(entry)
 }
 
+fn compare_files(edit pair: Pair, source: Input, copied: Input) {
+  found = contents.compare(source, copied)
+  (pair.contents, pair.source_endings) = (found.contents, found.source_endings)
+}
+
 fn Level.compare(self, edit pair: Pair, name: Str, source_top: Path) {
-  // A file is opened even if there's nothing to compare it with, to learn if it's unreadable.
   source = open_side(edit pair, :source, () => @folder(:source).open(name))
   copied = open_side(edit pair, :copied, () => @folder(:copied).open(name))
   if source is some(original) and copied is some(duplicate) {
-    found = contents.compare(original, duplicate)
-    (pair.contents, pair.source_endings) = (found.contents, found.source_endings)
+    compare_files(edit pair, original, duplicate) catch problem { note(edit pair, problem) }
   }
 
   if pair.source.has_kind(:link) and pair.copied is :present(entry) and entry.kind is not :link {
-    follow.identify(edit pair, source_top, Substitute { folder: @folder(:copied), name, entry })
+    substitute = Substitute { folder: @folder(:copied), name, entry }
+    follow.identify(edit pair, source_top, substitute) catch problem { note(edit pair, problem) }
+  }
+
+  // Files that don't match haven't been read to their ends, and a bad block may be why they don't.
+  if pair.contents is not :same {
+    read_side(edit pair, source)
+    read_side(edit pair, copied)
   }
 }
 
@@ -161,7 +174,7 @@ fn Walk.finish(edit self) {
 fn look_up_top(edit pair: Pair, tree: Tree, top: Path) -> Side {
   entry = entries.describe(io.Folder.open_to_read(top)) catch e {
     if e.reason is :missing | :not_folder | :not_file { fail e }
-    note(edit pair, tree, e)
+    note(edit pair, Problem { tree, reason: e.reason })
     return :unreadable
   }
 

@@ -111,3 +111,11 @@ test "whichever call fails, that's reported and the verdict is unknown" {
 
   panic("the walk never ran out of calls to fail")
 }
+
+test "a bad block is reported in a file that the copy lacks" {
+  make_file("s/lone")
+  make_folder("c")
+  level_times()
+  Disk.read_at_yielding.answer_next(:failed(:other))
+  expect summary() == ["lone names", "lone source other"]
+}
