@@ -24,7 +24,8 @@ pub type Effect =
 
 pub type Scope =
   | everything
-  | of_kind(FileKind)
+  | of_kind(FileKind)     // a link that was replaced by its target counts as that target
+  | originally(FileKind)  // and here it counts as a link
   | empty_folder
   | named(Text)
   | starting_with(Text)
@@ -51,6 +52,8 @@ pub fn Scope.covers(self, pair: Pair) -> Bool {
   match self {
     :everything => true
     :of_kind(kind) => pair.source.has_kind(kind)
+    :originally(kind) if pair.replacement is not none => kind is :link
+    :originally(kind) => pair.source.has_kind(kind)
     :empty_folder => pair.is_empty_in_source
     :named(name) => pair.name() == name
     :starting_with(prefix) => pair.name().starts_with(prefix)

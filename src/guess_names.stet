@@ -9,7 +9,7 @@ const scopes_to_try = 32
 fn scopes_of(pair: Pair) -> List<Scope> {
   name = pair.name()
   var scopes: List<Scope> = [:inside_lone_folder]
-  if pair.source is :present(entry) { scopes.push(:of_kind(entry.kind)) }
+  if pair.source is :present(entry) { scopes.push(:originally(entry.kind)) }
   scopes += [:empty_folder, :named(name), :starting_with("._"), :starting_with("."), :hidden_at_top]
   if name.cut_last('.') is (_, some(extension)) { scopes.push(:ending_with(".{extension}")) }
   scopes.push(:ending_with("~"))

@@ -96,6 +96,13 @@ test "kinds that were skipped" {
   expect found_among_others(empty) == ["Every empty folder was left out +2 -0"]
 }
 
+test "a link that was replaced by its target wasn't left out" {
+  replaced = Pair { ..kept("l"), replacement: :its_target }
+  expect found_among_others(
+    repeated(2, missing("a", :link)) + [missing("b", :link), missing("c", :link), replaced]
+  ) == ["Every link was left out +4 -1"]
+}
+
 test "what went with its folder supports no other cause" {
   folders = [missing("a/.git", :folder), missing("b/.git", :folder)]
   inside = repeated(20, Pair { ..missing("a/.git/HEAD"), is_in_lone_folder: true })

@@ -126,7 +126,7 @@ fn Level.examine(self, name: Str, source_top: Path) -> Pair {
   pair.source = @look_up(edit pair, :source, name)
   pair.copied = @look_up(edit pair, :copied, name)
 
-  @compare(edit pair, name, source_top) catch problem { pair.problems.push_unique(problem) }
+  @compare(edit pair, name, source_top)
   pair
 }
 

@@ -52,7 +52,7 @@ table noun(effect: Effect) -> Str {
 fn subject(cause: Cause) -> Text {
   match cause.scope {
     :everything => noun(cause.effect)
-    :of_kind(kind) => spelling.kind(kind)
+    :of_kind(kind) | :originally(kind) => spelling.kind(kind)
     :empty_folder => "empty folder"
     :named(name) => "entry named {spelling.name(name)}"
     :starting_with(prefix) => "entry whose name matches {spelling.name("{prefix}*")}"
