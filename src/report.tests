@@ -1,0 +1,106 @@
+// Checks the printed report against a model, on generated trees.
+import system { FakeDisk }
+import ./propose { propose }
+import ./trees { level_times, make_file, make_folder, make_link, set_mode, set_time }
+import ./walk { walk }
+
+with Fs, Disk, FileInfo, FileControl = FakeDisk.new()
+
+fn report_lines(lists_all: Bool) -> List<Text> {
+  found = walk("s", "c")
+  explanations = Aspect.all.map(aspect => explain.explain(found, aspect, propose(found, aspect)))
+  text = render(found, grades.verdict(found), explanations, lists_all)
+  text.lines().map(line => "{line}")
+}
+
+table Body | text: Str {
+  empty    | ""
+  unix     | "a\n"
+  windows  | "a\r\n"
+}
+
+// With so few values, many entries differ alike, and so have a cause.
+type Shape = absent | file(Body) | link(is_absolute: Bool) | folder(has_child: Bool)
+type Node { shape: Shape, is_private: Bool, is_late: Bool }
+
+fn make(path: Str, shape: Shape) {
+  match shape {
+    :absent => {}
+    :file(body) => make_file(path, body.text)
+    :link(is_absolute) => make_link(path, if is_absolute { "/nowhere" } else { "nowhere" })
+    :folder(has_child) => if has_child { make_file("{path}/child") } else { make_folder(path) }
+  }
+}
+
+fn make_trees(nodes: [(Node, Node)]) {
+  var placed = List<(Text, Node)>()
+  for at, (source, copied) in nodes { placed += [("s/n{at}", source), ("c/n{at}", copied)] }
+  for top in ["s", "c"] { make_folder(top) }
+  for (path, node) in placed { make(path, node.shape) }
+  level_times()
+  for (path, node) in placed {
+    if node.is_private and node.shape is :file(_) | :folder(_) { set_mode(path, 0o700) }
+    if node.is_late and node.shape is not :absent { set_time(path, 3600) }
+  }
+}
+
+// Each difference, as its path and a phrase that its line has.
+fn model(name: Str, source: Node, copied: Node) -> List<(Text, Text)> {
+  var expected = List<(Text, Text)>()
+  (had_child, has_child) = (source.shape == :folder(true), copied.shape == :folder(true))
+  if had_child != has_child {
+    expected.push(("{name}/child", if had_child { "is missing" } else { "is only in" }))
+  }
+
+  match (source.shape, copied.shape) {
+    (:absent, :absent) => {}
+    (_, :absent) => expected.push((name, "is missing"))
+    (:absent, _) => expected.push((name, "is only in"))
+    (:file(_), :file(_)) | (:link(_), :link(_)) | (:folder(_), :folder(_)) => {
+      is_changed = source.shape != copied.shape
+      is_link = source.shape is :link(_)
+      if is_changed and source.shape is :file(_) { expected.push((name, ": contents")) }
+      if is_changed and is_link { expected.push((name, ": target")) }
+      if source.is_private != copied.is_private and not is_link { expected.push((name, ": mode")) }
+      if source.is_late != copied.is_late { expected.push((name, ": time")) }
+    }
+    else => expected.push((name, "became a "))
+  }
+
+  expected
+}
+
+test "the full report has each difference once, and no others" (nodes: List<(Node, Node)>) {
+  make_trees(nodes)
+  var expected = List<(Text, Text)>()
+  for at, (source, copied) in nodes { expected += model("n{at}", source, copied) }
+
+  lines = report_lines(true)
+  expect lines[0] == if expected.is_empty() { "Verdict: identical" } else { "Verdict: different" }
+  listed = lines.filter(line => line.starts_with("  ") and line.contains(": "))
+  expect listed.size == expected.size
+  for (path, phrase) in expected {
+    expect listed.count(line => line.contains(" {path}: ") and line.contains(phrase)) == 1
+  }
+}
+
+test "a cause is shown with its counts and a few examples" {
+  for name in ["a", "b", "c", "d", "e", "f"] {
+    make_file("s/{name}", "x")
+    make_file("c/{name}", if name == "f" { "y" } else { "" })
+  }
+
+  level_times()
+  expect report_lines(false).last_items(10).join("\n") == """
+    Causes (1)
+      Every file was emptied
+        explains 5 differences, contradicted by 1 entry
+          a: contents differ, and 1 byte became 0
+          b: contents differ, and 1 byte became 0
+          c: contents differ, and 1 byte became 0
+          and 2 more (--all lists them)
+
+    Leftovers (1)
+      f: contents differ
+    """
+}
