@@ -1,0 +1,49 @@
+#!/usr/bin/env python3
+"""Runs the built program on a wide tree, and on one that's deeper than a path can name."""
+import os
+import subprocess
+
+
+def report(source, copy):
+    run = subprocess.run([os.environ["PROGRAM"], source, copy], capture_output=True, text=True)
+    assert run.returncode == 1, run
+    return run.stdout
+
+
+def write(path, text, mode):
+    with open(path, "w") as file:
+        file.write(text)
+    os.chmod(path, mode)
+    os.utime(path, (0, 0))
+
+
+def make_wide(top, mode):
+    os.mkdir(top)
+    for number in range(30_000):
+        write(f"{top}/{number}", str(number), mode)
+    os.utime(top, (0, 0))
+    os.chmod(top, 0o755)
+
+
+def make_deep(top, text):
+    start = os.getcwd()
+    for name in [top] + ["a-name-of-some-length"] * 500:
+        os.mkdir(name)
+        os.utime(".", (0, 0))
+        os.chdir(name)
+    write("bottom", text, 0o644)
+    os.utime(".", (0, 0))
+    os.chdir(start)
+
+
+make_wide("wide", 0o664)
+make_wide("wide-copy", 0o644)
+write("wide-copy/777", "778", 0o664)
+wide = report("wide", "wide-copy")
+assert "explains 29,999 differences, contradicted by 1 entry" in wide, wide
+assert wide.endswith("Leftovers (1)\n  777: contents differ\n"), wide
+
+make_deep("deep", "a")
+make_deep("deep-copy", "b")
+deep = report("deep", "deep-copy")
+assert "Leftovers (1)" in deep and deep.endswith("/bottom: contents differ\n"), deep

@@ -1,0 +1,67 @@
+#!/bin/sh
+set -eu
+# Grades copies that real tools made on a real disk. It runs in an empty folder.
+umask 022
+
+# Runs the program, saves what it prints in the file out, and checks its exit code.
+check() {
+  expected=$1
+  shift
+  code=0
+  "$PROGRAM" "$@" > out 2>&1 || code=$?
+  [ "$code" = "$expected" ] || { echo "$*: exited with $code, not $expected"; cat out; exit 1; }
+}
+
+has() { grep -qF -- "$1" out || { echo "expected: $1"; cat out; exit 1; }; }
+lacks() { if grep -qF -- "$1" out; then echo "didn't expect: $1"; cat out; exit 1; fi; }
+
+odd_name=$(printf 'odd\n\377')
+mkdir -p source/docs
+for name in a b "$odd_name"; do echo text > "source/docs/$name"; done
+echo shared > source/first
+ln source/first source/second
+echo outside > outside
+ln -s docs source/to_folder
+ln -s docs/a source/to_file
+ln -s "$PWD/outside" source/to_outside
+mkfifo source/pipe
+chmod -R g+w source
+touch -h -d '2020-01-02 03:04:05.678' outside source source/* source/docs/*
+
+cp -a source exact
+check 0 source exact
+has 'Verdict: identical'
+
+cp -RL source careless
+check 1 source careless
+has 'Causes (4)'
+has 'Every link was replaced by its target'
+has 'Every entry was stripped of mode bit 0020 (group write)'
+has 'Every entry had its time reset to'
+has 'Every name that shared a file was given a file of its own'
+lacks Leftovers
+
+mkdir unpacked
+tar -C source --format=gnu -cf archive .
+tar -C unpacked -xpf archive
+check 1 source unpacked
+has 'Causes (1)'
+has 'Every entry had its time rounded down to a multiple of 1 s'
+lacks Leftovers
+
+# Damage that keeps the size and the time.
+echo next > "exact/docs/$odd_name"
+touch -r source/docs/a "exact/docs/$odd_name"
+check 1 source exact
+has 'Leftovers (1)'
+has '"docs/odd\x0a\xff": contents differ'
+
+ln -s source alias
+check 2 source alias
+has 'the same folder'
+check 2 source source/pipe
+
+# A report that was lost is no verdict.
+code=0
+"$PROGRAM" source exact > /dev/full 2> out || code=$?
+[ "$code" = 2 ]
