@@ -54,3 +54,13 @@ test "an unreadable target is unknown, and counts neither way" {
   expect at("l").problems.map(problem => (problem.tree, problem.reason)) == [(:source, :denied)]
   expect not followed.explains(at("l")) and not followed.is_contradicted_by(at("l"))
 }
+
+test "what's opposite an unreadable target folder isn't called extra" {
+  make_file("outside/a")
+  make_link("s/l", "../outside")
+  make_file("c/l/a")
+  set_mode("outside", 0)
+
+  expect walk("s", "c").map(pair => pair.path).join(" ") == ". l"
+  expect at("l").may_hide_entries()
+}
