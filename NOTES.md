@@ -15,3 +15,30 @@
 4. A cause is never blamed for a difference that it wouldn't have made.
 5. A cause is shown with the true number of entries that contradict it.
 6. Nothing is ever written to either tree.
+
+## Other rules
+- A difference is one aspect of one path, so a file with the wrong mode and time has two.
+- A missing name or a changed kind is that path's only difference. But a link that was replaced by
+  its target also has that target's mode, time and entries compared with the copy's.
+- A folder counts as a link's target if the two share a name, or both are empty.
+- The two top folders are compared too, as ".". Either may be named through a link. Mounts below
+  them are entered.
+- Times are compared to the nanosecond. A link's mode isn't compared. A device's contents are its
+  numbers, and pipes, sockets and devices are never read.
+- Sharing is compared among the names that are in both trees with the same kind. Hard links from
+  outside a tree don't count.
+- An entry that changes or vanishes while it's being read is unknown.
+- A folder that can't be listed counts as one unknown in every aspect, and nothing below it is
+  reported from either tree.
+- An aspect with differences is "lost" if nothing was kept, "mostly preserved" if at least nine in ten
+  were, and otherwise "partly preserved". One with only unknowns against it is "unknown".
+- A cause is shown only if it explains at least two differences, and more than contradict it. So a
+  change to a minority of the tree, such as one subfolder's modes, stays among the leftovers.
+- An entry contradicts a cause if the cause's sentence is false of it, and that aspect of it could be
+  compared. So a missing or unreadable file contradicts no cause of contents.
+- If two causes explain a difference, the one with the most support, less contradictions, takes it.
+  But a rounding, or a shift of up to 26 hours, comes before any other cause of times.
+- Only the commonest guesses are tried, such as 32 patterns of missing names. The rest are leftovers.
+- A text file is one with no zero byte in its first 8,000, and those decide what line endings it has.
+- A name with a space, a quote, a backslash or an unprintable byte is printed in quotes, with
+  unprintable bytes as `\xNN`. Times are printed in UTC.
