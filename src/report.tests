@@ -1,5 +1,6 @@
 // Checks the printed report against a model, on generated trees.
 import system { FakeDisk }
+import ./damage { Damage, damaged }
 import ./propose { propose }
 import ./trees { level_times, make_file, make_folder, make_link, set_mode, set_time }
 import ./walk { walk }
@@ -103,4 +104,16 @@ test "a cause is shown with its counts and a few examples" {
     Leftovers (1)
       f: contents differ
     """
+}
+
+test "an undamaged copy of any source is identical" (seed: u64) {
+  damaged(seed, [], share: 0.7).put_on_disk()
+  expect report_lines(true)[0] == "Verdict: identical"
+}
+
+test "each blanket damage is given its own cause" {
+  done = each(Damage.all.filter(damage => damage.sentence != ""))
+  damaged(1, [done]).put_on_disk()
+  causes = report_lines(true).filter(line => line.starts_with("  Every "))
+  expect causes.join("\n").contains("Every {done.sentence}")
 }

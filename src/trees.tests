@@ -22,12 +22,18 @@ pub fn make_link(path: Str, target: Str) {
   })
 }
 
+pub fn make_pipe(path: Str) {
+  here().with_parent(path, (folder, name) => {
+    expect FileControl.make_pipe_in(folder.handle, name, 0o644) is :done
+  })
+}
+
 pub fn make_hard_link(path: Str, to: Str) { file_details.make_hard_link_in(here(), to, path) }
 
 pub fn set_mode(path: Str, mode: Int) { file_details.set_metadata(here(), path, mode: mode) }
 
-pub fn set_time(path: Str, seconds: Int) {
-  file_details.set_metadata(here(), path, modified: FileTime.from_seconds(seconds))
+pub fn set_time(path: Str, seconds: Int, nanos: Int = 0) {
+  file_details.set_metadata(here(), path, modified: FileTime.from_seconds(seconds, nanos))
 }
 
 // Gives everything the same time, so that times differ only where a test says so.
