@@ -1,7 +1,7 @@
 // The blanket explanations, and what one pair says for or against each.
 import system { FileKind, FileTime }
 import ./conversions { Conversion }
-import ./pairs { Aspect, Entry, Mode, Pair, Replacement, Tree }
+import ./pairs { Aspect, Entry, Mode, Pair, Tree }
 
 // A statement that every entry in the scope has undergone the effect.
 pub data Cause { effect: Effect, scope: Scope = :everything }
@@ -52,7 +52,7 @@ pub fn Scope.covers(self, pair: Pair) -> Bool {
   match self {
     :everything => true
     :of_kind(kind) => pair.source.has_kind(kind)
-    :originally(kind) if pair.replacement is not none => kind is :link
+    :originally(kind) if pair.is_followed_link() => kind is :link
     :originally(kind) => pair.source.has_kind(kind)
     :empty_folder => pair.is_empty_in_source
     :named(name) => pair.name() == name
@@ -81,8 +81,8 @@ fn Effect.fit(self, pair: Pair) -> Fit {
   :present(copied) = pair.copied else return :silent
   match self {
     :left_out | :added => panic("these were answered above")
-    :link_followed => fit_of_replacement(pair, :its_target)
-    :link_stored_as_text => fit_of_replacement(pair, :its_text)
+    :link_followed => fit_of_replacement(pair, pair.replacement.is_target)
+    :link_stored_as_text => fit_of_replacement(pair, pair.replacement.holds_name)
     :cut_to(size) if source.size > size =>
       exact_if(pair.contents is :cut_short and copied.size == size)
     :lf_to_crlf if pair.source_endings.has_lf => exact_if(pair.contents is :now_crlf)
@@ -107,8 +107,8 @@ fn fit_of_absence(pair: Pair, absent_from: Tree) -> Fit {
   if pair.differs(:names) or pair.is_top() { :silent } else { :contrary }
 }
 
-fn fit_of_replacement(pair: Pair, expected: Replacement) -> Fit {
-  if pair.replacement is some(found) { return exact_if(found == expected) }
+fn fit_of_replacement(pair: Pair, is_expected: Bool?) -> Fit {
+  if is_expected is some(answer) { return exact_if(answer) }
   if pair.source.has_kind(:link) and pair.copied.has_kind(:link) { :contrary } else { :silent }
 }
 

@@ -51,17 +51,21 @@ fn Substitute.matches(self, path: Path, target: Entry) -> Bool {
   }
 }
 
-// Sets the `replacement` of a pair whose source is a link, or fails with a Problem.
-pub fn identify(edit pair: Pair, source_top: Path, substitute: Substitute) {
+// This and `check_target` each answer one question about a pair whose source is a link, or fail
+// with a Problem. This comes first, since the other may put the target in the link's place.
+pub fn check_name(edit pair: Pair, substitute: Substitute) {
+  link = pair.source.of_kind(:link) else panic("only a link has a target's name")
+  pair.replacement.holds_name = substitute.holds_text(link.target)
+}
+
+pub fn check_target(edit pair: Pair, source_top: Path, substitute: Substitute) {
   path = path_through(source_top, pair.path)
-  if pair.source is :present(link) and substitute.holds_text(link.target) {
-    pair.replacement = :its_text
-  } else if reading(:source, () => entries.resolve(path)) is some(target)
+  if reading(:source, () => entries.resolve(path)) is some(target)
       and substitute.matches(path, target) {
-    pair.replacement = :its_target
+    pair.replacement.is_target = true
     pair.source = :present(target)
     if target.kind is :file { pair.contents = :same }
   } else {
-    pair.replacement = :something_else
+    pair.replacement.is_target = false
   }
 }

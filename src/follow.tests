@@ -6,6 +6,7 @@ import ./walk { walk }
 with Fs, Disk, FileInfo, FileControl = FakeDisk.new()
 
 const followed = Cause { effect: :link_followed }
+const stored_as_text = Cause { effect: :link_stored_as_text }
 
 fn at(path: Str) -> Pair {
   pairs = walk("s", "c")
@@ -25,7 +26,7 @@ test "a file in a link's place is compared with the target, even outside the sou
 
   expect followed.explains(at("same")) and at("same").differs(:modes)
   expect at("same").outcome(:contents) == :kept
-  expect Cause { effect: :link_stored_as_text }.explains(at("text"))
+  expect stored_as_text.explains(at("text"))
   expect ["other", "text", "kept", "dangling"].all(name => followed.is_contradicted_by(at(name)))
 }
 
@@ -63,4 +64,19 @@ test "what's opposite an unreadable target folder isn't called extra" {
 
   expect walk("s", "c").map(pair => pair.path).join(" ") == ". l"
   expect at("l").may_hide_entries()
+}
+
+test "a file can be both a link's target and that target's name" {
+  make_file("s/a", "a")
+  make_link("s/l", "a")
+  make_file("c/l", "a")
+  expect followed.explains(at("l")) and stored_as_text.explains(at("l"))
+}
+
+test "an unreadable target doesn't hide whether the copy holds its name" {
+  make_file("outside/a")
+  make_link("s/l", "../outside/a")
+  make_file("c/l")
+  set_mode("outside/a", 0)
+  expect stored_as_text.is_contradicted_by(at("l"))
 }

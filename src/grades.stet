@@ -45,7 +45,7 @@ spec fn is_faithful(pair: Pair) -> Bool {
   pair.problems.size == 0
     and source.kind == copied.kind
     and source.kind != :unknown
-    and pair.replacement != :its_target
+    and pair.replacement.is_target != true
     and pair.sharing.parted_from is none
     and pair.sharing.joined_to is none
     and source.modified == copied.modified

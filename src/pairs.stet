@@ -45,9 +45,9 @@ pub data Sharing {
   joined_to: Size? = none,
 }
 
-// What the copy has in place of a link. If it's the link's target, then the pair's `source`
-// describes that target, so that its mode and time are compared too.
-pub type Replacement = its_target | its_text | something_else
+// What the copy has in place of a link. One file can be both of these. Each is none if the link
+// wasn't replaced, or if what would settle it couldn't be read.
+pub data Replacement { is_target: Bool? = none, holds_name: Bool? = none }
 
 pub data Pair {
   path: Text,  // from the top of the trees, which is itself "."
@@ -56,7 +56,7 @@ pub data Pair {
   contents: Contents = :unread,
   source_endings: LineEndings = LineEndings {},
   sharing: Sharing = Sharing {},
-  replacement: Replacement? = none,
+  replacement: Replacement = Replacement {},
   is_empty_in_source: Bool = false,  // of a folder
   is_in_lone_folder: Bool = false,   // only one tree has the folder that it's in
   is_behind_link: Bool = false,      // it's below a link that was replaced by its target
@@ -66,6 +66,10 @@ pub data Pair {
 pub fn Pair.is_top(self) -> Bool { @path == "." }
 
 pub fn Pair.name(self) -> Str { @path.cut_last('/').1 else @path }
+
+// Whether the copy has a link's target in its place. The pair's `source` then describes that
+// target, so that its mode and time are compared too.
+pub fn Pair.is_followed_link(self) -> Bool { @replacement.is_target == true }
 
 // The things that a copy can preserve. A difference is one aspect of one pair.
 pub table Aspect | title: Str {
@@ -101,7 +105,7 @@ pub fn Pair.outcome(self, aspect: Aspect) -> Outcome {
   is_link = source.kind is :link
   match aspect {
     :names => :kept
-    :kinds => kept_if(@replacement != :its_target)
+    :kinds => kept_if(not @is_followed_link())
     :contents => contents_outcome(source, copied, @contents)
     :modes => if is_link { :not_applicable } else { kept_if(source.mode == copied.mode) }
     :times => kept_if(source.modified == copied.modified)

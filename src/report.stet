@@ -13,11 +13,11 @@ fn describe_side(side: Side) -> Str {
 
 fn describe_kinds(pair: Pair) -> Text {
   now = describe_side(pair.copied)
-  match pair.replacement {
-    some(:its_target) => "link became a {now} that matches its target"
-    some(:its_text) => "link became a file that holds its target's name"
-    some(:something_else) => "link became a {now} that doesn't match its target"
-    none => "{describe_side(pair.source)} became a {now}"
+  match (pair.replacement.is_target, pair.replacement.holds_name) {
+    (some(true), _) => "link became a {now} that matches its target"
+    (_, some(true)) => "link became a file that holds its target's name"
+    (some(false), _) => "link became a {now} that doesn't match its target"
+    (none, _) => "{describe_side(pair.source)} became a {now}"
   }
 }
 

@@ -54,7 +54,7 @@ fn may_be_folder(pair: Pair, tree: Tree) -> Bool {
 fn level_for(pair: Pair, take source: Listing?, take copied: Listing?) -> Level? {
   if source is none and may_be_folder(pair, :source) { return none }
   if copied is none and may_be_folder(pair, :copied) { return none }
-  is_behind_link = pair.is_behind_link or pair.replacement == :its_target
+  is_behind_link = pair.is_behind_link or pair.is_followed_link()
   Level { path: pair.path, source, copied, is_behind_link }
 }
 
@@ -106,7 +106,10 @@ fn Level.compare(self, edit pair: Pair, name: Str, source_top: Path) {
 
   if pair.source.has_kind(:link) and pair.copied is :present(entry) and entry.kind is not :link {
     substitute = Substitute { folder: @folder(:copied), name, entry }
-    follow.identify(edit pair, source_top, substitute) catch problem { note(edit pair, problem) }
+    follow.check_name(edit pair, substitute) catch problem { note(edit pair, problem) }
+    follow.check_target(edit pair, source_top, substitute) catch problem {
+      note(edit pair, problem)
+    }
   }
 
   // Files that don't match haven't been read to their ends, and a bad block may be why they don't.
@@ -136,7 +139,7 @@ fn Level.examine(self, name: Str, source_top: Path) -> Pair {
 }
 
 fn Level.enter(self, edit pair: Pair, name: Str, source_top: Path) -> Level? {
-  source = if pair.replacement == :its_target {
+  source = if pair.is_followed_link() {
     target = follow.path_through(source_top, pair.path)
     list_side(edit pair, :source, () => io.Folder.open_to_read(target))
   } else {
