@@ -24,3 +24,8 @@ test "a known difference settles the verdict, whatever else is unknown" {
   expect verdict([pair(), unread]) == :unknown
   expect verdict([unread, pair(copied: entry(nanos: 1))]) == :different
 }
+
+test "an unreadable file doesn't put the folder opposite it in doubt" {
+  pairs = [pair(), Pair { ..pair(entry(:folder), entry(:file)), problems: [denied] }]
+  expect tally(pairs, each(Aspect.all)).unknown == 0
+}

@@ -157,5 +157,10 @@ pub fn Pair.has_folder(self) -> Bool { @source.has_kind(:folder) or @copied.has_
 // Whether there may be entries below this path that were never seen.
 pub fn Pair.may_hide_entries(self) -> Bool {
   if @source is :unreadable or @copied is :unreadable { return true }
-  not @problems.is_empty() and @has_folder()
+  @problems.any(problem => {
+    side = @side(problem.tree)
+
+    // A folder in a link's place may be a copy of the target that couldn't be read.
+    side.has_kind(:folder) or (side.has_kind(:link) and @has_folder())
+  })
 }
