@@ -162,11 +162,16 @@ fn Copier.copy_entry(edit self, path: Str, to: Str) {
   }
 }
 
-// Takes away the right to read some files and folders, or to look inside a folder that's listed.
+// Takes away the right to read some files and folders, or even to look an entry up.
 fn Copier.deny_some(edit self) {
   for path in @world.nodes.keys() {
     if not path.has('/')
         or not @does(if path.starts_with("c") { :deny_copy } else { :deny_source }) {
+      continue
+    }
+
+    if @rng.chance(0.25) {
+      @world.hidden.push(path)
       continue
     }
 

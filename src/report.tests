@@ -1,18 +1,22 @@
 // Checks the printed report against a model, on generated trees.
+import sim
 import system { FakeDisk }
+import ./audit
 import ./damage { Damage, damaged }
 import ./propose { propose }
 import ./trees { level_times, make_file, make_folder, make_link, set_mode, set_time }
 import ./walk { walk }
+import ./worlds { World }
 
 with Fs, Disk, FileInfo, FileControl = FakeDisk.new()
 
-fn report_lines(lists_all: Bool) -> List<Text> {
+fn printed(lists_all: Bool) -> Text {
   found = walk("s", "c")
   explanations = Aspect.all.map(aspect => explain.explain(found, aspect, propose(found, aspect)))
-  text = render(found, grades.verdict(found), explanations, lists_all)
-  text.lines().map(line => "{line}")
+  render(found, grades.verdict(found), explanations, lists_all)
 }
+
+fn report_lines(lists_all: Bool) -> List<Text> { printed(lists_all).lines().map(line => "{line}") }
 
 table Body | text: Str {
   empty    | ""
@@ -116,4 +120,22 @@ test "each blanket damage is given its own cause" {
   damaged(1, [done]).put_on_disk()
   causes = report_lines(true).filter(line => line.starts_with("  Every "))
   expect causes.join("\n").contains("Every {done.sentence}")
+}
+
+fn check_report_on(world: World) {
+  world.put_on_disk()
+  Fs.denied = world.hidden
+  audit.check(world, printed(true))
+}
+
+test "the report is true of a copy that has any two kinds of damage" {
+  first = each(0..Damage.all.size)
+  second = each(first..Damage.all.size)
+  damages = [Damage.all[first], Damage.all[second]]
+  check_report_on(damaged(u64(first * 100 + second), damages, spared: 0.1))
+}
+
+test "the report is true of any mix of damage" (seed: u64, damages: List<Damage>) {
+  (share, spared) = (sim.one_of([0.4, 0.7, 1.0]), sim.one_of([0.0, 0.1, 0.4]))
+  check_report_on(damaged(seed, damages, share, spared))
 }

@@ -11,7 +11,10 @@ pub type Shape = file(Text) | folder | link(Text) | pipe
 pub data Node { shape: Shape, mode: Int, nanos: Int, inode: Int }
 
 // A folder comes before what's in it.
-pub data World { nodes: Map<Text, Node> = Map() }
+pub data World {
+  nodes: Map<Text, Node> = Map(),
+  hidden: List<Text> = [],  // these are listed, but can't be looked up
+}
 
 pub fn Node.kind(self) -> Str {
   match @shape {
@@ -24,7 +27,7 @@ pub fn Node.kind(self) -> Str {
 
 pub fn Node.can_be_read(self) -> Bool { @shape is :link(_) | :pipe or (@mode & 0o400) != 0 }
 
-pub fn Node.can_be_searched(self) -> Bool { (@mode & 0o100) != 0 }
+pub fn Node.can_be_searched(self) -> Bool { @shape is not :folder or (@mode & 0o100) != 0 }
 
 pub fn World.node(self, path: Str) -> Node { @nodes.get(path) else panic("no such node") }
 
@@ -54,6 +57,7 @@ pub fn World.resolve(self, path: Str) -> Destination {
     } else if name != "." {
       next = if here == "" { "{name}" } else { "{here}/{name}" }
       node = @nodes.get(next) else return :nowhere
+      if @hidden.has(next) { return :denied }
       if node.shape is :link(target) {
         if target.starts_with("/") { return :nowhere }
         destination = @resolve("{here}/{target}")
