@@ -91,6 +91,9 @@ fn Effect.fit(self, pair: Pair) -> Fit {
     :bits_changed(stripped, added) => fit_of_bits(source, copied, stripped, added)
     :mode_forced(mode) => exact_if(copied.mode == mode)
     :time_converted(conversion) => exact_if(conversion.turns(source.modified, copied.modified))
+    // A time that was kept wasn't reset, however wide the span that it lies in.
+    :time_reset(earliest, latest) if earliest < latest and copied.modified == source.modified =>
+      :contrary
     :time_reset(earliest, latest) => exact_if(earliest <= copied.modified <= latest)
     :target_rewritten(from, to) => {
       rest = source.target.strip_prefix(from) else return :silent

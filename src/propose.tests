@@ -63,8 +63,18 @@ test "only folders lost their times, including one that was dated in the future"
   ]
 }
 
+test "two later edits aren't a reset of the times that were kept between them" {
+  edited = [with_times(1, 10_000), with_times(2, 90_000)]
+  expect found(edited + repeated(8, with_times(50_000, 50_000)), :times) == []
+}
+
 test "times set to zero" {
   expect found([with_times(70_001, 0), with_times(80_002, 0)], :times)
+    == ["Every entry had its time reset to 1970-01-01T00:00:00Z +2 -0"]
+}
+
+test "a time that was zero already doesn't contradict that" {
+  expect found([with_times(70_001, 0), with_times(80_002, 0), with_times(0, 0)], :times)
     == ["Every entry had its time reset to 1970-01-01T00:00:00Z +2 -0"]
 }
 
