@@ -39,6 +39,8 @@
   change to a minority of the tree, such as one subfolder's modes, stays among the leftovers.
 - An entry contradicts a cause if the cause's sentence is false of it, and that aspect of it could be
   compared. So a missing or unreadable file contradicts no cause of contents.
+- A link that was replaced by its target counts as a link for causes of names and kinds, and as that
+  target for the rest.
 - A time that was kept contradicts a reset to a span of time, even if it lies in that span.
 - If two causes explain a difference, the one with the most support, less contradictions, takes it.
   But a rounding, or a shift of up to 26 hours, comes before any other cause of times.

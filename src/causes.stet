@@ -54,7 +54,7 @@ pub fn Scope.covers(self, pair: Pair) -> Bool {
     :of_kind(kind) => pair.source.has_kind(kind)
     :originally(kind) if pair.is_followed_link() => kind is :link
     :originally(kind) => pair.source.has_kind(kind)
-    :empty_folder => pair.is_empty_in_source
+    :empty_folder => pair.is_empty_in_source and not pair.is_followed_link()
     :named(name) => pair.name() == name
     :starting_with(prefix) => pair.name().starts_with(prefix)
     :ending_with(suffix) => pair.name().ends_with(suffix)

@@ -80,3 +80,10 @@ test "an unreadable target doesn't hide whether the copy holds its name" {
   set_mode("outside/a", 0)
   expect stored_as_text.is_contradicted_by(at("l"))
 }
+
+test "a link to an empty folder isn't an empty folder that was kept" {
+  for path in ["s/d", "c/l"] { make_folder(path) }
+  make_link("s/l", "d")
+  skipped = Cause { effect: :left_out, scope: :empty_folder }
+  expect skipped.explains(at("d")) and not skipped.is_contradicted_by(at("l"))
+}
