@@ -85,6 +85,7 @@ fn Effect.fit(self, pair: Pair) -> Fit {
     :link_stored_as_text => fit_of_replacement(pair, pair.replacement.holds_name)
     :cut_to(size) if source.size > size =>
       exact_if(pair.contents is :cut_short and copied.size == size)
+    :cut_to(0) if copied.size > 0 => :contrary
     :lf_to_crlf if pair.source_endings.has_lf => exact_if(pair.contents is :now_crlf)
     :crlf_to_lf if pair.source_endings.has_crlf => exact_if(pair.contents is :now_lf)
     :cut_to(_) | :lf_to_crlf | :crlf_to_lf => :silent

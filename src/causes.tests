@@ -1,4 +1,4 @@
-import ./samples { with_modes }
+import ./samples { entry, with_modes }
 
 type Says = explained | contradicts | nothing
 
@@ -26,4 +26,10 @@ test "an added bit, and a forced mode" {
   expect says(with_modes(0o600, 0o777), :mode_forced(0o777)) == :explained
   expect says(with_modes(0o600, 0o600), :mode_forced(0o777)) == :contradicts
   expect says(with_modes(0o777, 0o777), :mode_forced(0o777)) == :nothing
+}
+
+test "a device with other numbers wasn't emptied, though its size is 0" {
+  device = entry(:char_device)
+  expect says(samples.pair(device, Entry { ..device, device_numbers: (1, 3) }), :cut_to(0))
+    == :nothing
 }

@@ -172,6 +172,12 @@ test "files that were cut off at one size" {
   expect found(pairs, :contents) == ["Every file of over 4 bytes was cut off there +3 -2"]
 }
 
+test "a file that was empty and isn't now wasn't emptied" {
+  pairs = repeated(2, with_sizes(9, 0, :cut_short))
+    + [with_sizes(0, 0, :same), with_sizes(0, 1, :different)]
+  expect found(pairs, :contents) == ["Every file was emptied +2 -1"]
+}
+
 test "converted line endings don't excuse the damage to a binary file" {
   text = Pair { ..kept("a"), source_endings: LineEndings { has_lf: true } }
   pairs = repeated(2, Pair { ..text, contents: :now_crlf })
