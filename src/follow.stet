@@ -23,7 +23,8 @@ fn Substitute.holds_text(self, text: [u8]) -> Bool {
     and reading(:copied, () => @folder.read(@name, text.size)) == text
 }
 
-fn Substitute.matches_file(self, path: Path, target: Entry) -> Bool {
+// A file that matches is evidence about line endings too, so this notes those in the pair.
+fn Substitute.matches_file(self, edit pair: Pair, path: Path, target: Entry) -> Bool {
   if target.size != @entry.size { return false }
   source = Input {
     tree: :source,
@@ -32,7 +33,10 @@ fn Substitute.matches_file(self, path: Path, target: Entry) -> Bool {
   }
 
   copied = Input { tree: :copied, file: reading(:copied, () => @folder.open(@name)), entry: @entry }
-  contents.compare(source, copied).contents is :same
+  found = contents.compare(source, copied)
+  if found.contents is not :same { return false }
+  (pair.contents, pair.source_endings) = (found.contents, found.source_endings)
+  true
 }
 
 // What's in the two folders is compared later, entry by entry. This only tells a copy of the target
@@ -43,9 +47,9 @@ fn Substitute.matches_folder(self, path: Path) -> Bool {
   source_names == copied_names or source_names.has_any(copied_names)
 }
 
-fn Substitute.matches(self, path: Path, target: Entry) -> Bool {
+fn Substitute.matches(self, edit pair: Pair, path: Path, target: Entry) -> Bool {
   target.kind == @entry.kind and match target.kind {
-    :file => @matches_file(path, target)
+    :file => @matches_file(edit pair, path, target)
     :folder => @matches_folder(path)
     else => target.device_numbers == @entry.device_numbers
   }
@@ -61,10 +65,9 @@ pub fn check_name(edit pair: Pair, substitute: Substitute) {
 pub fn check_target(edit pair: Pair, source_top: Path, substitute: Substitute) {
   path = path_through(source_top, pair.path)
   if reading(:source, () => entries.resolve(path)) is some(target)
-      and substitute.matches(path, target) {
+      and substitute.matches(edit pair, path, target) {
     pair.replacement.is_target = true
     pair.source = :present(target)
-    if target.kind is :file { pair.contents = :same }
   } else {
     pair.replacement.is_target = false
   }

@@ -87,3 +87,9 @@ test "a link to an empty folder isn't an empty folder that was kept" {
   skipped = Cause { effect: :left_out, scope: :empty_folder }
   expect skipped.explains(at("d")) and not skipped.is_contradicted_by(at("l"))
 }
+
+test "a link's target that kept its line endings contradicts their conversion" {
+  for path in ["s/a", "c/l"] { make_file(path, "line\n") }
+  make_link("s/l", "a")
+  expect Cause { effect: :lf_to_crlf }.is_contradicted_by(at("l"))
+}
