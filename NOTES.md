@@ -39,6 +39,11 @@
   change to a minority of the tree, such as one subfolder's modes, stays among the leftovers.
 - An entry contradicts a cause if the cause's sentence is false of it, and that aspect of it could be
   compared. So a missing or unreadable file contradicts no cause of contents.
+- "Was left out" is about the source's entries, and "was added" about the copy's. The top folder
+  counts for neither, and what came or went with its folder counts for no other cause.
+- A cause of contents, times or link targets says just what the copy has, so an entry that was
+  damaged in a second way too contradicts it. A cause that strips or adds bits is about those bits
+  alone, so a mode with other changes too counts neither way. To the nearest, a half rounds up.
 - A link that was replaced by its target counts as a link for causes of names and kinds, and as that
   target for the rest.
 - A time that was kept contradicts a reset to a span of time, even if it lies in that span.

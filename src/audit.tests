@@ -1,5 +1,6 @@
 // Reads a printed report as a user would, and holds it against the model.
 import ./model { Spot, aspects }
+import ./sentences { Reading }
 import ./worlds { World }
 
 data PrintedCause { sentence: Text, counts: Text = "", lines: List<Text> = [] }
@@ -70,6 +71,31 @@ fn verdict(is_different: Bool, has_unknowns: Bool) -> Text {
   "Verdict: unknown. No difference was found, but not everything could be read."
 }
 
+fn check_cause(cause: PrintedCause, spots: [Spot], expected: [Difference]) {
+  // It's blamed only for differences that it would have made.
+  for difference in expected {
+    if not difference.wordings.any(line => cause.lines.has(line)) { continue }
+    found = sentences.read(cause.sentence, difference.spot, spots)
+    expect (cause.sentence, difference.wordings, found)
+      == (
+        cause.sentence,
+        difference.wordings,
+        Reading { aspect: difference.aspect, says: :made_this },
+      )
+  }
+
+  // It's contradicted by each entry that it's false of, if that aspect of it could be compared.
+  against = spots.count(spot => {
+    found = sentences.read(cause.sentence, spot, spots)
+    found.says is :is_false and spot.judge(found.aspect, spots) is :kept | :changed(_)
+  })
+
+  entries = if against == 1 { "entry" } else { "entries" }
+  counts = "explains {cause.lines.size} differences, contradicted by {against} {entries}"
+  expect (cause.sentence, cause.counts) == (cause.sentence, counts)
+  expect cause.lines.size >= 2 and cause.lines.size > against
+}
+
 // Checks a report that was printed with --all.
 pub fn check(world: World, report: Str) {
   (printed, spots) = (read(report), model.spots(world))
@@ -90,4 +116,21 @@ pub fn check(world: World, report: Str) {
   }
 
   expect printed.rows == aspects.map(aspect => model.row(spots, aspect))
+  for cause in printed.causes { check_cause(cause, spots, expected) }
+}
+
+// Checks that the usual report is the full one, less all but three lines under each cause.
+pub fn check_brief(brief_report: Str, full_report: Str) {
+  (brief, full) = (read(brief_report), read(full_report))
+  expect Printed { ..brief, causes: full.causes } == full and brief.causes.size == full.causes.size
+  for at, cause in full.causes {
+    shown = brief.causes[at]
+    expect PrintedCause { ..shown, lines: cause.lines } == cause
+    expect Set.of(shown.lines.first_items(3)).intersection(Set.of(cause.lines)).size
+      == min(cause.lines.size, 3)
+    rest = shown.lines.filter(line => not cause.lines.has(line))
+    more = "and {cause.lines.size - 3} more (--all lists them)"
+    expect rest == if cause.lines.size > 3 { [more] } else { [] }
+    expect shown.lines.size == min(cause.lines.size, 4)
+  }
 }

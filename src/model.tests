@@ -13,7 +13,6 @@ pub data Spot {
   // These two are about a link that the copy replaced, and are none if that couldn't be found out.
   is_target: Bool? = none,
   holds_name: Bool? = none,
-  link_target: Text? = none,
   unreadable: List<Text> = [],  // such as "file in the copy"
   hides_entries: Bool = false,
   is_empty_folder: Bool = false,
@@ -76,7 +75,7 @@ fn Spot.judge_replacement(edit self, world: World, link: Str, substitute: Str) -
   if not target.can_be_read() or not copied.can_be_read() { return none }
   @is_target = is_match
   if not is_match { return none }
-  (@source, @link_target) = (:shown(target), name)
+  @source = :shown(target)
   path
 }
 

@@ -117,7 +117,7 @@ test "an undamaged copy of any source is identical" (seed: u64) {
 
 test "each blanket damage is given its own cause" {
   done = each(Damage.all.filter(damage => damage.sentence != ""))
-  damaged(1, [done]).put_on_disk()
+  check_report_on(damaged(1, [done]))
   causes = report_lines(true).filter(line => line.starts_with("  Every "))
   expect causes.join("\n").contains("Every {done.sentence}")
 }
@@ -125,7 +125,9 @@ test "each blanket damage is given its own cause" {
 fn check_report_on(world: World) {
   world.put_on_disk()
   Fs.denied = world.hidden
-  audit.check(world, printed(true))
+  full_report = printed(true)
+  audit.check(world, full_report)
+  audit.check_brief(printed(false), full_report)
 }
 
 test "the report is true of a copy that has any two kinds of damage" {
