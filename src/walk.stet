@@ -42,18 +42,10 @@ fn list_side(edit pair: Pair, tree: Tree, open: fn() -> io.Folder fails io.Error
   }
 }
 
-// A link counts if its target couldn't be read, since the copy may hold that target.
-fn may_be_folder(pair: Pair, tree: Tree) -> Bool {
-  side = pair.side(tree)
-  if side.has_kind(:link) { return pair.problems.any(problem => problem.tree == tree) }
-  side is :unreadable or side.has_kind(:folder)
-}
-
 // If a folder couldn't be listed, the walk stays out of the other one too. What's in that one may
 // well be in both, so it mustn't be reported as missing or extra.
 fn level_for(pair: Pair, take source: Listing?, take copied: Listing?) -> Level? {
-  if source is none and may_be_folder(pair, :source) { return none }
-  if copied is none and may_be_folder(pair, :copied) { return none }
+  if pair.may_hide_entries() { return none }
   is_behind_link = pair.is_behind_link or pair.is_followed_link()
   Level { path: pair.path, source, copied, is_behind_link }
 }

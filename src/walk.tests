@@ -1,4 +1,5 @@
 import system { FakeDisk }
+import ./damage { damaged }
 import ./grades
 import ./pairs { Aspect }
 import ./trees {
@@ -118,4 +119,33 @@ test "a bad block is reported in a file that the copy lacks" {
   level_times()
   Disk.read_at_yielding.answer_next(:failed(:other))
   expect summary() == ["lone names", "lone source other"]
+}
+
+fn differences_in(pairs: [Pair]) -> Set<(Text, Aspect)> {
+  Set.of(
+    pairs.flat_map(
+      pair => Aspect.all.filter(aspect => pair.differs(aspect)).map(aspect => (pair.path, aspect))
+    )
+  )
+}
+
+test "whichever call fails on a damaged copy, no difference is invented" {
+  set_time_limit(120s)
+  damaged(1, [:follow_links, :to_crlf, :skip_caches]).put_on_disk()
+  truth = walk("s", "c")
+  true_differences = differences_in(truth)
+  for calls_before in 0..10_000 {
+    Fs.failing_calls = [calls_before]
+    pairs = walk("s", "c")
+    if not Fs.failing_calls.is_empty() {
+      expect calls_before > 300
+      return
+    }
+
+    // If std can't check a file's kind beforehand, it opens it anyway, and then nothing is missed.
+    expect pairs.sum(pair => pair.problems.size) == if pairs == truth { 0 } else { 1 }
+    expect true_differences.has_all(differences_in(pairs))
+  }
+
+  panic("the walk never ran out of calls to fail")
 }
