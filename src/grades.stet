@@ -1,9 +1,14 @@
 // Grades each aspect of a copy, and gives the verdict on the whole of it.
+import ./facts { is_changed, is_in_doubt, is_kept }
 import ./pairs { Aspect, Pair }
 
 pub data Tally { kept: Size, differing: Size, unknown: Size }
 
 pub fn tally(pairs: [Pair], aspect: Aspect) -> Tally {
+  claim result.kept == pairs.count(pair => is_kept(aspect, pair))
+  claim result.differing == pairs.count(pair => is_changed(aspect, pair))
+  claim result.unknown == pairs.count(pair => is_in_doubt(aspect, pair))
+
   Tally {
     kept: pairs.count(pair => pair.outcome(aspect) is :kept),
     differing: pairs.count(pair => pair.differs(aspect)),
@@ -23,6 +28,10 @@ pub table Grade  | title: Str {
 
 pub fn Tally.grade(self) -> Grade {
   claim (result is :preserved) == (@kept > 0 and @differing == 0 and @unknown == 0)
+  claim (result is :mostly) == (@differing > 0 and 10 * @kept >= 9 * (@kept + @differing))
+  claim (result is :partly) == (@kept > 0 and 10 * @kept < 9 * (@kept + @differing))
+  claim (result is :lost) == (@kept == 0 and @differing > 0)
+  claim (result is :unknown) == (@differing == 0 and @unknown > 0)
 
   if @differing > 0 {
     return if @kept == 0 { :lost } else if @kept >= 9 * @differing { :mostly } else { :partly }
@@ -59,8 +68,24 @@ spec fn is_faithful(pair: Pair) -> Bool {
       or source.device_numbers == copied.device_numbers)
 }
 
+spec fn has_difference(pair: Pair) -> Bool {
+  any aspect in Aspect.all { is_changed(aspect, pair) }
+}
+
+// A path that's the same in both trees, as far as it could be read.
+spec fn looks_alike(pair: Pair) -> Bool {
+  pair.source is not :absent
+    and pair.copied is not :absent
+    and (pair.source is :unreadable or pair.copied is :unreadable or pair.source == pair.copied)
+    and pair.contents is :unread | :same
+    and pair.replacement.is_target is none
+    and pair.sharing.parted_from is none
+    and pair.sharing.joined_to is none
+}
+
 fn verdict_on(pair: Pair) -> Verdict {
   claim (result is :identical) == is_faithful(pair)
+  claim (result is :different) == has_difference(pair)
 
   if Aspect.all.any(aspect => pair.differs(aspect)) { return :different }
   has_gap = Aspect.all.any(aspect => pair.outcome(aspect) is :unknown)
@@ -69,7 +94,17 @@ fn verdict_on(pair: Pair) -> Verdict {
 
 pub fn verdict(pairs: [Pair]) -> Verdict {
   claim (result is :identical) == every pair in pairs { is_faithful(pair) }
+  claim (result is :different) == any pair in pairs { has_difference(pair) }
+
+  // Nobody is told that a good copy is bad because some of it couldn't be read.
+  claim if every pair in pairs { looks_alike(pair) } { result is not :different }
 
   if pairs.all(pair => verdict_on(pair) is :identical) { return :identical }
   if pairs.any(pair => verdict_on(pair) is :different) { :different } else { :unknown }
+}
+
+// The table never tells another story than the verdict above it.
+pub proof fn table_agrees_with_verdict(pairs: [Pair], aspect: Aspect) {
+  claim if verdict(pairs) is not :different { tally(pairs, aspect).differing == 0 }
+  claim if verdict(pairs) is :identical { tally(pairs, aspect).unknown == 0 }
 }

@@ -1,5 +1,6 @@
 // What was found at one path in the two trees, and how the copy of it turned out.
 import system { FileKind, FileTime, FsError }
+import ./facts
 
 pub type Mode = Int where 0 <= it <= 0o7777
 
@@ -89,6 +90,10 @@ fn kept_if(is_same: Bool) -> Outcome {
 }
 
 pub fn Pair.outcome(self, aspect: Aspect) -> Outcome {
+  claim (result is :kept) == facts.is_kept(aspect, self)
+  claim (result is :differs) == facts.is_changed(aspect, self)
+  claim (result is :unknown) == facts.is_unread(aspect, self)
+
   if @source is :absent or @copied is :absent {
     return if aspect is :names { :differs } else { :not_applicable }
   }
@@ -156,6 +161,8 @@ pub fn Pair.has_folder(self) -> Bool { @source.has_kind(:folder) or @copied.has_
 
 // Whether there may be entries below this path that were never seen.
 pub fn Pair.may_hide_entries(self) -> Bool {
+  claim result == facts.is_unlisted(self)
+
   if @source is :unreadable or @copied is :unreadable { return true }
   @problems.any(problem => {
     side = @side(problem.tree)

@@ -1,0 +1,77 @@
+// What's true of a pair, for claims to use. None of this calls the code that it judges, so that it
+// can't share a mistake with it.
+import ./pairs { Aspect, Pair }
+
+spec fn matches(aspect: Aspect, pair: Pair) -> Bool {
+  :present(source) = pair.source else return false
+  :present(copied) = pair.copied else return false
+  match aspect {
+    :names => true
+    :kinds => source.kind == copied.kind and pair.replacement.is_target != true
+    :contents if source.kind == :file => pair.contents is :same
+    :contents => source.device_numbers == copied.device_numbers
+    :modes => source.mode == copied.mode
+    :times => source.modified == copied.modified
+    :targets => source.target == copied.target
+    :sharing => pair.sharing.parted_from is none and pair.sharing.joined_to is none
+  }
+}
+
+// Whether this is an aspect that the entry has, in both trees.
+spec fn applies(aspect: Aspect, pair: Pair) -> Bool {
+  :present(source) = pair.source else return false
+  :present(copied) = pair.copied else return false
+  is_same_kind = source.kind == copied.kind
+  match aspect {
+    :names | :kinds => true
+    :contents => is_same_kind and source.kind is not :folder | :link | :pipe | :socket
+    :modes => is_same_kind and source.kind != :link
+    :times => is_same_kind
+    :targets => is_same_kind and source.kind == :link
+    :sharing => is_same_kind and (pair.sharing.names_in_source > 1 or not matches(aspect, pair))
+  }
+}
+
+pub spec fn is_unread(aspect: Aspect, pair: Pair) -> Bool {
+  if aspect is :names or pair.source is :absent or pair.copied is :absent { return false }
+  :present(source) = pair.source else return true
+  if pair.copied is :unreadable { return true }
+  aspect is :contents
+    and applies(aspect, pair)
+    and (source.kind == :unknown or (source.kind == :file and pair.contents is :unread))
+}
+
+pub spec fn is_kept(aspect: Aspect, pair: Pair) -> Bool {
+  if aspect is :names {
+    return pair.source is not :absent and pair.copied is not :absent
+  }
+
+  applies(aspect, pair) and not is_unread(aspect, pair) and matches(aspect, pair)
+}
+
+pub spec fn is_changed(aspect: Aspect, pair: Pair) -> Bool {
+  if aspect is :names { return pair.source is :absent or pair.copied is :absent }
+  applies(aspect, pair) and not is_unread(aspect, pair) and not matches(aspect, pair)
+}
+
+// Whether there may be a folder here that wasn't listed.
+pub spec fn is_unlisted(pair: Pair) -> Bool {
+  source_failed = pair.problems.any(problem => problem.tree is :source)
+  copy_failed = pair.problems.any(problem => problem.tree is :copied)
+  match (pair.source, pair.copied) {
+    (:unreadable, _) | (_, :unreadable) => true
+    (:present(source), :absent) => source.kind == :folder and source_failed
+    (:absent, :present(copied)) => copied.kind == :folder and copy_failed
+    (:present(source), :present(copied)) => {
+      has_folder = source.kind == :folder or copied.kind == :folder
+      has_folder
+        and ((source_failed and source.kind is :folder | :link)
+          or (copy_failed and copied.kind is :folder | :link))
+    }
+    (:absent, :absent) => false
+  }
+}
+
+pub spec fn is_in_doubt(aspect: Aspect, pair: Pair) -> Bool {
+  is_unread(aspect, pair) or is_unlisted(pair)
+}
