@@ -1,6 +1,8 @@
 // The blanket explanations, and what one pair says for or against each.
 import system { FileKind, FileTime }
 import ./conversions { Conversion }
+import ./facts { is_changed, is_kept }
+import ./meanings { is_false_of, would_make }
 import ./pairs { Aspect, Entry, Mode, Pair, Tree }
 
 // A statement that every entry in the scope has undergone the effect.
@@ -74,6 +76,9 @@ fn exact_if(is_expected: Bool) -> Fit {
 }
 
 fn Effect.fit(self, pair: Pair) -> Fit {
+  claim (result is :exact) == would_make(self, @aspect(), pair)
+  claim (result is :contrary) == is_false_of(self, @aspect(), pair)
+
   if self is :left_out { return fit_of_absence(pair, :copied) }
   if self is :added { return fit_of_absence(pair, :source) }
 
@@ -123,11 +128,18 @@ fn fit_of_bits(source: Entry, copied: Entry, stripped: Mode, added: Mode) -> Fit
 
 // Whether this cause accounts for the whole of a difference that the pair has.
 pub fn Cause.explains(self, pair: Pair) -> Bool {
+  spec aspect = @effect.aspect()
+  claim result
+    == (is_changed(aspect, pair) and @scope.covers(pair) and would_make(@effect, aspect, pair))
+
   pair.differs(@effect.aspect()) and @scope.covers(pair) and @effect.fit(pair) is :exact
 }
 
 // Whether the cause's statement is known to be false of this pair.
 pub fn Cause.is_contradicted_by(self, pair: Pair) -> Bool {
+  spec aspect = @effect.aspect()
+  spec was_compared = is_kept(aspect, pair) or is_changed(aspect, pair)
+  claim result == (was_compared and @scope.covers(pair) and is_false_of(@effect, aspect, pair))
   claim not (result and @explains(pair))
 
   pair.outcome(@effect.aspect()) is :kept | :differs
@@ -141,4 +153,16 @@ pub proof fn stripping_hides_no_gain(stripped: Mode, scope: Scope, pair: Pair) {
   claim pair.source is :present(source)
     and pair.copied is :present(copied)
     and (copied.mode & ~source.mode) == 0
+}
+
+// A file whose bytes were altered at random is never passed off as one of the known causes.
+pub proof fn corruption_is_never_explained(cause: Cause, pair: Pair) {
+  require cause.effect.aspect() is :contents and pair.contents is :different
+  claim not cause.explains(pair)
+}
+
+// "Every time was reset" is never said over the head of an entry that still has its own time.
+pub proof fn kept_time_speaks_up(earliest: FileTime, latest: FileTime, pair: Pair) {
+  require earliest < latest and is_kept(:times, pair) and not pair.is_in_lone_folder
+  claim Cause { effect: :time_reset(earliest, latest) }.is_contradicted_by(pair)
 }

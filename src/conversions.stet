@@ -1,5 +1,6 @@
 // How a time is changed on its way through a coarser format, or the wrong time zone.
 import system { FileTime }
+import ./meanings
 
 // The precisions of common file systems, archives and protocols.
 pub table Unit  | nanos: Int     | title: Str {
@@ -32,6 +33,8 @@ fn round(time: FileTime, unit: Unit, rounding: Rounding) -> i128 {
 }
 
 pub fn Conversion.turns(self, before: FileTime, after: FileTime) -> Bool {
+  claim result == meanings.is_conversion(self, before, after)
+
   round(before, @unit, @rounding) + i128(@shift_seconds) * 1_000_000_000 == nanos_of(after)
 }
 
