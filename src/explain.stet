@@ -29,6 +29,17 @@ spec fn is_honest(finding: Finding, pairs: [Pair]) -> Bool {
     and every at in finding.explained { 0 <= at < pairs.size and finding.cause.explains(pairs[at]) }
 }
 
+// Whether this lists each of an aspect's differences once, and says nothing untrue of a cause.
+pub spec fn is_full_account(explanation: Explanation, pairs: [Pair]) -> Bool {
+  Explanation { aspect, findings, leftovers } = explanation
+  (every at: Int {
+    appearances(findings, leftovers, at) == differences_at(pairs, aspect, at)
+  })
+    and every finding in findings {
+      finding.cause.effect.aspect() == aspect and is_honest(finding, pairs)
+    }
+}
+
 fn find_differences(pairs: [Pair], aspect: Aspect) -> List<Int> {
   claim every at in result { 0 <= at < pairs.size }
   claim every at: Int { times_in(result, at) == differences_at(pairs, aspect, at) }
@@ -51,8 +62,12 @@ pub fn explain(pairs: [Pair], aspect: Aspect, proposed: [Cause]) -> Explanation 
   claim result.aspect == aspect
   claim every finding in result.findings { is_honest(finding, pairs) }
 
+  // The report lists a cause's differences by the cause's own aspect.
+  claim every finding in result.findings { finding.cause.effect.aspect() == aspect }
+
   var findings = List<Finding>(), leftovers = find_differences(pairs, aspect)
   for cause in proposed {
+    if cause.effect.aspect() != aspect { continue }
     explained = leftovers.filter(at => cause.explains(pairs[at]))
     if explained.is_empty() { continue }
     contradictions = pairs.count(pair => cause.is_contradicted_by(pair))

@@ -1,4 +1,4 @@
-import ./samples { with_modes }
+import ./samples { entry, with_modes }
 
 const no_group_write = Cause { effect: :bits_changed(0o020, 0) }
 const all_644 = Cause { effect: :mode_forced(0o644) }
@@ -16,4 +16,9 @@ test "a cause needs two differences, and more of them than contradictions" {
   expect explain([stripped], :modes, [no_group_write]).leftovers == [0]
   expect explain([stripped, stripped, kept, kept], :modes, [no_group_write]).leftovers == [0, 1]
   expect explain([], :modes, [no_group_write]).findings == []
+}
+
+test "a cause of modes takes no difference of times" {
+  both = samples.pair(entry(mode: 0o664), entry(mode: 0o644, nanos: 1))
+  expect explain([both, both], :times, [no_group_write]).leftovers == [0, 1]
 }

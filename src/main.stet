@@ -26,6 +26,17 @@ data Options {
 Options is cli.Cli { source as "SOURCE", copied as "COPY", all as "-a --all" }
 
 fn main() -> u8 {
+  // A script can trust the exit code: it's the verdict on what the walk found, and only once the
+  // report on that has been written.
+  claim if result != trouble and not cli.read<Options> failed {
+    any walk.walk(_, _) returned found {
+      result == grades.verdict(found).exit_code
+        and any report.render(reported, _, _, _) returned text {
+          reported == found and any io.write_stdout(written) returned _ { written == text.bytes }
+        }
+    }
+  }
+
   options = cli.read<Options>("faithful") catch e { return cli.report(e) }
   pairs = walk.walk(options.source.path(), options.copied.path()) catch e {
     return match e {

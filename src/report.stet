@@ -1,5 +1,5 @@
 // Writes the report.
-import ./explain { Explanation, Finding }
+import ./explain { Explanation, Finding, is_full_account }
 import ./grades { Verdict }
 import ./pairs { Aspect, Entry, Pair, Sharing, Side }
 import ./spelling
@@ -135,6 +135,12 @@ pub fn render(
   explanations: [Explanation],
   lists_all: Bool,
 ) -> Text {
+  proved require verdict == grades.verdict(pairs)
+  proved require explanations.size == Aspect.all.size
+  proved require every at, part in explanations {
+    part.aspect == Aspect.all[at] and is_full_account(part, pairs)
+  }
+
   var out = "Verdict: {describe_verdict(verdict)}\n"
   add_grades(edit out, pairs)
   add_causes(edit out, pairs, explanations, lists_all)
