@@ -13,6 +13,12 @@ pub data Input { tree: Tree, file: io.File, entry: Entry }
 
 // Returns `size` bytes, or fewer at the end of the file.
 fn Input.read(self, at: Int, size: Int) -> List<u8> {
+  claim every held: List<u8> {
+    if succeeds and io.holds(@file.name, held) and 0 <= at <= held.size {
+      result == held[at..min(at + size, held.size)]
+    }
+  }
+
   var bytes = List.filled(size, u8(0))
   count = reading(@tree, () => @file.read_at(at, edit bytes))
   bytes.truncate(count)
@@ -41,11 +47,29 @@ fn line_endings(start: [u8]) -> LineEndings {
 
 pub data Comparison { contents: Contents, source_endings: LineEndings }
 
+spec fn is_true_of(contents: Contents, original: [u8], duplicate: [u8]) -> Bool {
+  is_cut_short = duplicate.size < original.size and duplicate.is_prefix_of(original)
+  (contents is :same) == (duplicate == original) and (contents is :cut_short) == is_cut_short
+}
+
 // Reads on to the end, since some file systems report a size that isn't the real one.
 fn compare_bytes(source: Input, copied: Input) -> Comparison {
+  claim never uses files except [files.read]
+  claim every original: List<u8>, duplicate: List<u8> {
+    if succeeds and io.holds(source.file.name, original) and io.holds(copied.file.name, duplicate) {
+      is_true_of(result.contents, original, duplicate)
+    }
+  }
+
   step = source.step()
   var at = 0, source_endings = LineEndings {}
   loop {
+    invariant every original: List<u8>, duplicate: List<u8> {
+      if io.holds(source.file.name, original) and io.holds(copied.file.name, duplicate) {
+        0 <= at <= min(original.size, duplicate.size) and original[..at] == duplicate[..at]
+      }
+    }
+
     (expected, found) = (source.read(at, step), copied.read(at, step))
     if at == 0 { source_endings = line_endings(expected) }
     if found != expected {
@@ -75,7 +99,15 @@ fn is_converted(source: Input, copied: Input, ending: [u8]) -> Bool {
   }
 }
 
+// The answer is right, as long as nothing writes to either file meanwhile.
 pub fn compare(source: Input, copied: Input) -> Comparison {
+  claim never uses files except [files.read]
+  claim every original: List<u8>, duplicate: List<u8> {
+    if succeeds and io.holds(source.file.name, original) and io.holds(copied.file.name, duplicate) {
+      is_true_of(result.contents, original, duplicate)
+    }
+  }
+
   var found = compare_bytes(source, copied)
   if found.contents is :different {
     has_grown = copied.entry.size > source.entry.size
