@@ -1,0 +1,131 @@
+#!/bin/sh
+set -eu
+# Runs the program on a real disk, where the kernel denies it access. It runs in an empty folder.
+umask 022
+
+# Root may read anything, so its command gives up the two capabilities that override a mode.
+unprivileged() {
+  if [ "$(id -u)" = 0 ]; then
+    without=-dac_override,-dac_read_search
+    setpriv --bounding-set=$without --inh-caps=$without "$@"
+  else
+    "$@"
+  fi
+}
+
+echo text > probe
+chmod 0 probe
+if ! unprivileged true || unprivileged cat probe > /dev/null 2>&1; then
+  echo "this machine can't deny a command access to a file" > "$SKIP_FILE"
+  exit 0
+fi
+
+# Makes a new source s and an exact copy c, in a folder of their own.
+top=$PWD
+trap 'chmod -R u+rwx "$top"' EXIT
+twins() {
+  mkdir "$top/$1"
+  cd "$top/$1"
+  mkdir -p s/d outside
+  for name in s/a s/d/b outside/far; do echo text > $name; done
+  ln -s ../outside/far s/l
+  touch -h -d 2020-01-02 s s/* s/d/* outside outside/*
+  cp -a s c
+}
+
+# Checks the exit code, and that the lines below the table are just those on standard input.
+check() {
+  expected=$1
+  shift
+  cat > expected
+  code=0
+  unprivileged "$PROGRAM" "$@" > out 2>&1 || code=$?
+  [ "$code" = "$expected" ] || { echo "$PWD: exited with $code, not $expected"; cat out; exit 1; }
+  sed '1,/^Not compared/d; /^$/d' out | diff expected - || { echo "in $PWD"; exit 1; }
+}
+
+has() { tr -s ' ' < out | grep -qxF -- "$1" || { echo "expected: $1"; cat out; exit 1; }; }
+
+twins readable
+check 0 s c < /dev/null
+
+# Size, mode and time all match, so only reading the files could show that they differ.
+twins file
+echo next > c/a
+touch -r s/a c/a
+chmod 0 s/a c/a
+check 3 s c <<END
+Unknown (2)
+  a: can't read the file in the copy: access is denied
+  a: can't read the file in the source: access is denied
+END
+has 'Verdict: unknown. No difference was found, but not everything could be read.'
+has 'contents 1 0 1 unknown'
+has 'modes 4 0 0 preserved'
+
+# A folder may be closed, or only listed, or only searched.
+for mode in 000 600 300; do
+  twins folder-$mode
+  rm c/d/b
+  touch -r s/d c/d
+  chmod $mode s/d c/d
+  check 3 s c <<END
+Unknown (2)
+  d: can't read the folder in the copy: access is denied
+  d: can't read the folder in the source: access is denied
+END
+  has 'names 4 0 1 unknown'
+done
+
+# What's opposite a closed folder is neither missing nor extra.
+for side in s:source c:copy; do
+  twins one-side-${side%:*}
+  chmod 0 ${side%:*}/d
+  if [ $side = s:source ]; then change='0000 became 0755'; else change='0755 became 0000'; fi
+  check 1 s c <<END
+Leftovers (1)
+  d: mode $change
+Unknown (1)
+  d: can't read the folder in the ${side#*:}: access is denied
+END
+done
+
+twins missing
+rm c/a
+touch -r s c
+chmod 0 s/a
+check 1 s c <<END
+Leftovers (1)
+  a: file is missing from the copy
+Unknown (1)
+  a: can't read the file in the source: access is denied
+END
+
+# A link that was kept needs no access to its target, but one that was replaced does.
+for closed in outside outside/far; do
+  twins "target-$(basename $closed)"
+  cp -aL s followed
+  chmod 0 $closed
+  check 0 s c < /dev/null
+  check 1 s followed <<END
+Leftovers (1)
+  l: link became a file
+Unknown (1)
+  l: can't read the link in the source: access is denied
+END
+done
+
+twins top
+chmod 0 c
+check 3 s c <<END
+Unknown (1)
+  .: can't read the entry in the copy: access is denied
+END
+
+twins above-top
+mv s outside
+chmod 0 outside
+check 3 outside/s c <<END
+Unknown (1)
+  .: can't read the entry in the source: access is denied
+END
