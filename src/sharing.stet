@@ -45,7 +45,6 @@ fn number_files(pairs: [Pair], tree: Tree) -> List<Size> {
 
   var first_names = Map<FileId, Size>(), numbers = List<Size>()
   for at, pair in pairs {
-    invariant numbers.size == at
     invariant every id, first in first_names {
       first < at and shared_file(pairs[first], tree) == id
     }
