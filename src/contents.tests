@@ -16,6 +16,13 @@ test "a file that's written during the run is unknown, even if it now matches" {
   expect compare(source, copied) fails pairs.Problem { tree: :copied, reason: :changed }
 }
 
+test "and so is a source that's written, or a file that's only read through" {
+  (source, copied) = (input(:source, "a"), input(:copied, "ab"))
+  io.open_to_write("files/source").add("b")
+  expect compare(source, copied) fails pairs.Problem { tree: :source, reason: :changed }
+  expect source.check_readable() fails pairs.Problem { tree: :source, reason: :changed }
+}
+
 fn compared(source: [u8], copied: [u8]) -> Contents {
   compare(input(:source, source), input(:copied, copied)).contents
 }
@@ -35,4 +42,10 @@ test "line endings" {
   expect line_endings("a\r\n") == LineEndings { has_crlf: true }
   expect line_endings("a\r\n\n") == LineEndings { has_lf: true, has_crlf: true }
   expect line_endings("a\n\0") == LineEndings {}
+}
+
+test "just the first 8,000 bytes decide what line endings a file has" {
+  expect line_endings("{"x".repeat(7999)}\n\0") == LineEndings { has_lf: true }
+  expect line_endings("{"x".repeat(7998)}\n\0") == LineEndings {}
+  expect line_endings("{"x".repeat(8000)}\n") == LineEndings {}
 }

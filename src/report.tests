@@ -4,6 +4,7 @@ import system { FakeDisk }
 import ./audit
 import ./damage { Damage, damaged }
 import ./propose { propose }
+import ./samples
 import ./trees { level_times, make_file, make_folder, make_link, set_mode, set_time }
 import ./walk { walk }
 import ./worlds { World }
@@ -140,4 +141,11 @@ test "the report is true of a copy that has any two kinds of damage" {
 test "the report is true of any mix of damage" (seed: u64, damages: List<Damage>) {
   (share, spared) = (sim.one_of([0.4, 0.7, 1.0]), sim.one_of([0.0, 0.1, 0.4]))
   check_report_on(damaged(seed, damages, share, spared))
+}
+
+// The fake disk can't hold a device.
+test "a device's contents are its numbers" {
+  null = Entry { ..samples.entry(:char_device), device_numbers: (1, 3) }
+  pair = samples.pair(null, Entry { ..null, device_numbers: (1, 5) })
+  expect difference_line([pair], pair, :contents) == "a: device (1, 3) became (1, 5)"
 }

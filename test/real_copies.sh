@@ -32,8 +32,13 @@ cp -a source exact
 check 0 source exact
 has 'Verdict: identical'
 
+# Any write, even of a mode or a time, would show in an entry's change time.
+snapshot() { ls -lAiR --time=ctime --full-time source careless; }
+
 cp -RL source careless
+snapshot > before
 check 1 source careless
+snapshot | diff before -
 has 'Causes (4)'
 has 'Every link was replaced by its target'
 has 'Every entry was stripped of mode bit 0020 (group write)'

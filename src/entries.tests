@@ -1,0 +1,31 @@
+import system { FakeDisk }
+import ./trees { level_times, make_file }
+
+with Fs, Disk, FileInfo, FileControl = FakeDisk.new()
+
+fn source() -> io.Folder {
+  make_file("s/d/a")
+  level_times()
+  io.Folder.open_to_read("s")
+}
+
+test "a name that has gone since its folder was listed is unknown, and not missing" {
+  expect look_up(source(), "gone") fails io.Error { reason: :changed, .. }
+}
+
+test "a folder that has changed since it was looked up is unknown" {
+  top = source()
+  entry = look_up(top, "d")
+  expect list(top.subfolder("d"), entry).names.keys() == ["a"]
+  make_file("s/d/b")
+  expect list(top.subfolder("d"), entry) fails io.Error { reason: :changed, .. }
+}
+
+test "a file that was swapped for its like since it was looked up is unknown" {
+  folder = source().subfolder("d")
+  entry = look_up(folder, "a")
+  expect check_unchanged(folder.open("a"), entry) succeeds
+  make_file("s/d/a")
+  level_times()
+  expect check_unchanged(folder.open("a"), entry) fails io.Error { reason: :changed, .. }
+}
