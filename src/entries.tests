@@ -29,3 +29,15 @@ test "a file that was swapped for its like since it was looked up is unknown" {
   level_times()
   expect check_unchanged(folder.open("a"), entry) fails io.Error { reason: :changed, .. }
 }
+
+// The fake disk can't hold a device.
+test "a device is described by both its numbers" {
+  metadata = Metadata {
+    ..file_details.metadata_of(source()),
+    kind: :block_device,
+    major: 8,
+    minor: 1,
+  }
+
+  expect entry_of(metadata).device_numbers == (8, 1)
+}

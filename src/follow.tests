@@ -1,5 +1,6 @@
 import system { FakeDisk }
 import ./causes { Cause }
+import ./samples
 import ./trees { level_times, make_file, make_folder, make_link, set_mode }
 import ./walk { walk }
 
@@ -92,4 +93,13 @@ test "a link's target that kept its line endings contradicts their conversion" {
   for path in ["s/a", "c/l"] { make_file(path, "line\n") }
   make_link("s/l", "a")
   expect Cause { effect: :lf_to_crlf }.is_contradicted_by(at("l"))
+}
+
+test "a device is a link's target only if it has the target's numbers" {
+  null = Entry { ..samples.entry(:char_device), device_numbers: (1, 3) }
+  folder = io.Folder.open_to_read(".")
+  substitute = Substitute { folder, name: "l", entry: null }
+  var pair = samples.pair()
+  expect substitute.matches(edit pair, "target", null)
+  expect not substitute.matches(edit pair, "target", Entry { ..null, device_numbers: (1, 5) })
 }

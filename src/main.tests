@@ -37,6 +37,15 @@ test "a difference is printed" with scenarios {
   })
 }
 
+test "--all lists every difference under its cause" with scenarios {
+  with_trees(() => {
+    for name in ["w", "x", "y", "z"] { write_file("s/{name}.log", "1") }
+    last = "      z.log: file is missing from the copy\n"
+    expect not run_command("s c").stdout.contains(last)
+    expect run_command("--all s c").stdout.contains(last)
+  })
+}
+
 test "an unreadable entry prevents a verdict of identical" with scenarios {
   with_trees(() => {
     main_host().edit_disk(disk => disk.denied = ["c/b"])

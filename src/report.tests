@@ -2,9 +2,11 @@
 import sim
 import system { FakeDisk }
 import ./audit
+import ./conversions { Unit }
 import ./damage { Damage, damaged }
 import ./propose { propose }
 import ./samples
+import ./sentences
 import ./trees { level_times, make_file, make_folder, make_link, set_mode, set_time }
 import ./walk { walk }
 import ./worlds { World }
@@ -148,4 +150,23 @@ test "a device's contents are its numbers" {
   null = Entry { ..samples.entry(:char_device), device_numbers: (1, 3) }
   pair = samples.pair(null, Entry { ..null, device_numbers: (1, 5) })
   expect difference_line([pair], pair, :contents) == "a: device (1, 3) became (1, 5)"
+}
+
+test "the loss of any one mode bit is seen, and rightly named" {
+  bit = 1 << each(0..12)
+  var world = World {}
+  for (top, mode) in [("s", 0o7777), ("c", 0o7777 - bit)] {
+    world.add(top, worlds.Node { shape: :folder, mode: 0o700, nanos: 0, inode: 0 })
+    for name in ["a", "b", "c"] {
+      world.add("{top}/{name}", worlds.Node { shape: :pipe, mode, nanos: 0, inode: 0 })
+    }
+  }
+
+  check_report_on(world)
+  expect printed(true).contains("was stripped of mode bit {bit.to_radix(8, 4)} (")
+}
+
+test "each unit of time is as long as its title says" {
+  unit = each(Unit.all)
+  expect sentences.nanos_in(unit.title) == unit.nanos
 }

@@ -44,7 +44,7 @@ table unit(name: Str) -> Int {
 }
 
 // Reads a length of time such as "1 h 5 s".
-fn nanos_in(text: Str) -> Int {
+pub fn nanos_in(text: Str) -> Int {
   text.words().list().chunks(2).list().sum(part => number(part[0]) * unit(part[1]))
 }
 

@@ -3,7 +3,7 @@ import ./damage { damaged }
 import ./grades
 import ./pairs { Aspect }
 import ./trees {
-  level_times, make_file, make_folder, make_hard_link, make_link, set_mode, set_time,
+  level_times, make_file, make_folder, make_hard_link, make_link, make_pipe, set_mode, set_time,
 }
 
 with Fs, Disk, FileInfo, FileControl = FakeDisk.new()
@@ -66,6 +66,16 @@ test "hard links are compared, but not those that lead in from outside a tree" {
   expect summary() == ["a sharing", "d/twin sharing"]
 }
 
+test "pipes and links can share a file too" {
+  make_twins()
+  for path in ["s/p", "c/p", "c/q"] { make_pipe(path) }
+  make_hard_link("s/q", "s/p")
+  make_hard_link("s/m", "s/d/l")
+  make_link("c/m", "b")
+  level_times()
+  expect summary() == ["d/l sharing", "m sharing", "p sharing", "q sharing"]
+}
+
 test "a changed, lost or added last byte is found at the edges of a chunk" {
   bytes = List.filled(each(0, 511, 512, 131_071, 131_072, 262_144), u8(7))
   (source_end, copied_end) = each(("a", "b"), ("a", ""), ("", "b"))
@@ -119,6 +129,14 @@ test "a bad block is reported in a file that the copy lacks" {
   level_times()
   Disk.read_at_yielding.answer_next(:failed(:other))
   expect summary() == ["lone names", "lone source other"]
+}
+
+test "and in one that only the copy has" {
+  make_folder("s")
+  make_file("c/lone")
+  level_times()
+  Disk.read_at_yielding.answer_next(:failed(:other))
+  expect summary() == ["lone copy other", "lone names"]
 }
 
 fn differences_in(pairs: [Pair]) -> Set<(Text, Aspect)> {

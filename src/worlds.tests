@@ -99,6 +99,8 @@ const catalog: List<(Text, Shape)> = [
   ("out/box", :folder),
   ("out/box/a.log", :file("boxed\r\n")),
   ("out/box/up", :link("../text")),
+  ("out/box/inner", :folder),
+  ("out/box/inner/deep", :file("deep")),
   ("s", :folder),
   ("s/unix", :file("one\ntwo\n")),
   ("s/dos", :file("one\r\ntwo\r\n")),
@@ -114,6 +116,8 @@ const catalog: List<(Text, Shape)> = [
   ("s/cache", :folder),
   ("s/cache/one", :file("1")),
   ("s/cache/two", :file("22")),
+  ("s/cached.log.gz", :file("\0near misses")),
+  ("s/no~cache", :file("for each pattern")),
   ("s/hollow", :folder),
   ("s/pipe", :pipe),
   ("s/d", :folder),
@@ -143,6 +147,7 @@ const second_names: List<(Text, Text)> = [
   ("s/dos", "s/d/twin"),
   ("s/a.log", "s/again.log"),
   ("s/blank", "out/blank"),
+  ("out/box/inner/deep", "out/box/inner/twin"),
 ]
 
 // Returns a source and what's outside it, with about this share of the catalog. Its times are in
