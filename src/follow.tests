@@ -103,3 +103,10 @@ test "a device is a link's target only if it has the target's numbers" {
   expect substitute.matches(edit pair, "target", null)
   expect not substitute.matches(edit pair, "target", Entry { ..null, device_numbers: (1, 5) })
 }
+
+test "a loop of links that was replaced is unknown" {
+  make_link("s/l", "l")
+  make_file("c/l", "l")
+  expect at("l").problems.map(problem => (problem.tree, problem.reason)) == [(:source, :invalid)]
+  expect stored_as_text.explains(at("l")) and not followed.is_contradicted_by(at("l"))
+}

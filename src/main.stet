@@ -37,6 +37,11 @@ fn main() -> u8 {
     }
   }
 
+  // There's no verdict only if a step failed.
+  claim if result == trouble {
+    cli.read<Options> failed or walk.walk failed or io.write_stdout failed
+  }
+
   options = cli.read<Options>("faithful") catch e { return cli.report(e) }
   pairs = walk.walk(options.source.path(), options.copied.path()) catch e {
     return match e {
