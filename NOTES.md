@@ -31,8 +31,9 @@
 - Sharing is compared among the names that are in both trees with the same kind. Hard links from
   outside a tree don't count.
 - An entry that changes or vanishes while it's being read is unknown.
-- A folder that can't be listed counts as one unknown in every aspect, and nothing below it is
-  reported from either tree.
+- A folder that can't be both listed and searched counts as one unknown in every aspect, and nothing
+  below it is reported from either tree. So does a folder in place of a link whose target can't be
+  read, and an entry that can't be looked up at all.
 - An aspect with differences is "lost" if nothing was kept, "mostly preserved" if at least nine in ten
   were, and otherwise "partly preserved". One with only unknowns against it is "unknown".
 - A cause is shown only if it explains at least two differences, and more than contradict it. So a
@@ -43,7 +44,8 @@
   counts for neither, and what came or went with its folder counts for no other cause.
 - A cause of contents, times or link targets says just what the copy has, so an entry that was
   damaged in a second way too contradicts it. A cause that strips or adds bits is about those bits
-  alone, so a mode with other changes too counts neither way. To the nearest, a half rounds up.
+  alone, so a mode that has that change and others too counts neither way. To the nearest, a half
+  rounds up.
 - A link that was replaced by its target counts as a link for causes of names and kinds, and as that
   target for the rest.
 - A time that was kept contradicts a reset to a span of time, even if it lies in that span.

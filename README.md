@@ -70,17 +70,43 @@ rules.
 - It takes no snapshot, so it misses a change to an entry that it has already read.
 
 ## What's proved, and what's tested
-These are proved of whatever the walk found:
-- The verdict is identical exactly when every entry was read on both sides and matches.
-- Each difference in an aspect goes under exactly one cause or among the leftovers.
-- A cause takes only differences that pass its own test, and its contradictions are counted over
-  every entry. No entry both supports and contradicts a cause.
-- A cause that only strips bits never takes a gained permission, and one that only rounds times
-  never takes a time that's out by a whole unit.
+### Proved
+The walk records what each tree has at each path. These are proved of whatever it recorded:
+- The verdict is identical exactly when every entry was read on both sides and matches. It's
+  different exactly when something is known to differ, and otherwise unknown.
+- The table's three counts are right for each aspect, and each grade follows from them.
+- In every aspect, each difference goes under exactly one cause or among the leftovers.
+- A cause takes only differences that it would have made, and its count of contradictions is the
+  number of entries that it's known to be false of. src/meanings.stet says what each cause means.
+- A cause that only strips bits never takes a gained permission. One that only rounds times never
+  takes a time that's out by a whole unit. A time that was kept counts against "every entry had its
+  time reset to between…". No cause takes a file that was found to be neither cut off nor converted.
 
-The compiler checks that the program only reads files.
+And of the steps around those:
+- If nothing writes to two files while they're compared, they're found to be the same exactly when
+  their bytes are, and cut off exactly when the copy is a shorter start of the source.
+- Among the names that count toward sharing, one is found to differ exactly when the trees disagree
+  on which others share its file.
+- Unless the arguments are refused or ask for help, the exit code is the verdict on what the walk
+  recorded, given only after the report was written. It's 2 only if the walk or that write failed.
 
-The rest is only tested: the walk and its reporting of what's unreadable, comparing bytes and hard
-links, each cause's own test of an entry, guessing the causes, and printing the report. The tests
-fail each disk call of a walk in turn, compare the report with a model on generated trees, and grade
-real copies made by `cp` and `tar`. Arithmetic and indexes that aren't proved are checked at run time.
+The compiler checks that the program only reads files. The proofs cover runs that don't panic, and
+arithmetic and indexes that aren't proved are checked at run time.
+
+### Only tested
+- The walk: that it visits every path, records it faithfully, and reports all that's unreadable.
+- Whether a link was replaced by its target, whether line endings were converted, and which names
+  count toward sharing.
+- Which entries a cause is about, such as those that match `*.log`, and guessing the causes.
+- The printed text, and that a cause's sentence says what the proofs take it to mean.
+
+The main test makes damaged copies on a fake disk, with every two of 38 kinds of damage and with
+random mixes. The trees have hard links, pipes, live and dangling links, and unreadable entries. A
+model that imports none of the program checks each line of the report. It reads each cause's
+sentence, does what it says to the source, and compares that with the copy. These trees have short
+files and plain names, and no devices or sockets. Long files, odd names and devices have just a few
+examples each, and sockets have none.
+
+Other tests fail each disk call of a walk in turn. On a real disk, the built program grades copies
+made by `cp` and `tar`, very wide and deep trees, and trees where the kernel denies it access. If
+root runs the tests, that last one gives up root's power to override modes.
