@@ -77,10 +77,12 @@ The walk records what each tree has at each path. These are proved of whatever i
 - The table's three counts are right for each aspect, and each grade follows from them.
 - In every aspect, each difference goes under exactly one cause or among the leftovers.
 - A cause takes only differences that it would have made, and its count of contradictions is the
-  number of entries that it's known to be false of. src/meanings.stet says what each cause means.
+  number of entries that it's known to be false of. No entry does both. src/meanings.stet says what
+  each cause means.
 - A cause that only strips bits never takes a gained permission. One that only rounds times never
   takes a time that's out by a whole unit. A time that was kept counts against "every entry had its
-  time reset to between…". No cause takes a file that was found to be neither cut off nor converted.
+  time reset to between…". No cause of contents takes a file that was found to be neither cut off
+  nor converted.
 
 And of the steps around those:
 - If nothing writes to two files while they're compared, they're found to be the same exactly when
