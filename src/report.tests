@@ -134,6 +134,7 @@ fn check_report_on(world: World) {
 }
 
 test "the report is true of a copy that has any two kinds of damage" {
+  set_time_limit(120s)
   first = each(0..Damage.all.size)
   second = each(first..Damage.all.size)
   damages = [Damage.all[first], Damage.all[second]]
