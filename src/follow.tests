@@ -110,3 +110,9 @@ test "a loop of links that was replaced is unknown" {
   expect at("l").problems.map(problem => (problem.tree, problem.reason)) == [(:source, :invalid)]
   expect stored_as_text.explains(at("l")) and not followed.is_contradicted_by(at("l"))
 }
+
+test "a link that was left out wasn't replaced" {
+  make_link("s/l", "nowhere")
+  make_folder("c")
+  expect followed.is_contradicted_by(at("l")) and stored_as_text.is_contradicted_by(at("l"))
+}
