@@ -84,10 +84,11 @@ fn check_cause(cause: PrintedCause, spots: [Spot], expected: [Difference]) {
       )
   }
 
-  // It's contradicted by each entry that it's false of, if that aspect of it could be compared.
+  // It's contradicted by each entry that it's known to be false of.
   against = spots.count(spot => {
     found = sentences.read(cause.sentence, spot, spots)
-    found.says is :is_false and spot.judge(found.aspect, spots) is :kept | :changed(_)
+    found.says is :is_false
+      and (spot.copied is :absent or spot.judge(found.aspect, spots) is :kept | :changed(_))
   })
 
   entries = if against == 1 { "entry" } else { "entries" }

@@ -3,7 +3,7 @@ import system { FileKind, FileTime }
 import ./conversions { Conversion }
 import ./facts { is_changed, is_kept }
 import ./meanings { is_false_of, would_make }
-import ./pairs { Aspect, Entry, Mode, Pair, Tree }
+import ./pairs { Aspect, Entry, Mode, Pair, Replacement, Tree }
 
 // A statement that every entry in the scope has undergone the effect.
 pub data Cause { effect: Effect, scope: Scope = :everything }
@@ -165,4 +165,18 @@ pub proof fn corruption_is_never_explained(cause: Cause, pair: Pair) {
 pub proof fn kept_time_speaks_up(earliest: FileTime, latest: FileTime, pair: Pair) {
   require earliest < latest and is_kept(:times, pair) and not pair.is_in_lone_folder
   claim Cause { effect: :time_reset(earliest, latest) }.is_contradicted_by(pair)
+}
+
+// "Every link was replaced" overlooks no link. Whatever became of one, it either supports that or
+// counts against it, unless that couldn't be found out or it went with its folder.
+pub proof fn every_link_is_counted(effect: Effect, pair: Pair) {
+  require effect is :link_followed | :link_stored_as_text
+  require pair.source.has_kind(:link) and not pair.is_in_lone_folder
+  require pair.copied is not :unreadable
+  require if pair.copied is :present(copied) and copied.kind != :link {
+    pair.replacement.is_target is not none and pair.replacement.holds_name is not none
+  }
+
+  require if pair.copied.has_kind(:link) { pair.replacement == Replacement {} }
+  claim Cause { effect }.explains(pair) or Cause { effect }.is_contradicted_by(pair)
 }

@@ -96,7 +96,8 @@ fn read_kinds(predicate: Str, spot: Spot) -> Reading {
   }
 
   is_still_link = spot.source.kind() == "link" and spot.copied.kind() == "link"
-  reading("kinds", is_still_link or answer is not none, answer == true)
+  is_lost = spot.source.kind() == "link" and spot.copied is :absent and not spot.is_in_lone_folder
+  reading("kinds", is_still_link or is_lost or answer is not none, answer == true)
 }
 
 fn read_contents(sentence: Str, source: Node, copied: Node) -> Reading {
@@ -168,7 +169,7 @@ fn read_targets(sentence: Str, source: Node, copied: Node) -> Reading {
   reading("link targets", rest is not none, after == "{start.trim_chars("\"")}{rest else ""}")
 }
 
-// It's for the caller to ask whether the aspect could be compared at this spot.
+// It's for the caller to ask whether the aspect could be read at this spot.
 pub fn read(sentence: Str, spot: Spot, all: [Spot]) -> Reading {
   if between(sentence, "Every ", " was left out") is some(subject) {
     return read_names(subject, spot, true)
