@@ -39,7 +39,8 @@
 - A cause is shown only if it explains at least two differences, and more than contradict it. So a
   change to a minority of the tree, such as one subfolder's modes, stays among the leftovers.
 - An entry contradicts a cause if the cause's sentence is false of it, and that aspect of it could be
-  compared. So a missing or unreadable file contradicts no cause of contents.
+  compared. So a missing or unreadable file contradicts no cause of contents. But a link that was
+  left out does contradict "every link was replaced".
 - "Was left out" is about the source's entries, and "was added" about the copy's. The top folder
   counts for neither, and what came or went with its folder counts for no other cause.
 - A cause of contents, times or link targets says just what the copy has, so an entry that was

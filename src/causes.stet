@@ -82,6 +82,11 @@ fn Effect.fit(self, pair: Pair) -> Fit {
   if self is :left_out { return fit_of_absence(pair, :copied) }
   if self is :added { return fit_of_absence(pair, :source) }
 
+  // A link that was left out wasn't replaced. The other effects are about the copies that exist.
+  if @aspect() is :kinds and pair.source.has_kind(:link) and pair.copied is :absent {
+    return :contrary
+  }
+
   :present(source) = pair.source else return :silent
   :present(copied) = pair.copied else return :silent
   match self {
@@ -138,11 +143,11 @@ pub fn Cause.explains(self, pair: Pair) -> Bool {
 // Whether the cause's statement is known to be false of this pair.
 pub fn Cause.is_contradicted_by(self, pair: Pair) -> Bool {
   spec aspect = @effect.aspect()
-  spec was_compared = is_kept(aspect, pair) or is_changed(aspect, pair)
-  claim result == (was_compared and @scope.covers(pair) and is_false_of(@effect, aspect, pair))
+  spec is_known = is_kept(aspect, pair) or is_changed(aspect, pair) or pair.copied is :absent
+  claim result == (is_known and @scope.covers(pair) and is_false_of(@effect, aspect, pair))
   claim not (result and @explains(pair))
 
-  pair.outcome(@effect.aspect()) is :kept | :differs
+  (pair.outcome(@effect.aspect()) is :kept | :differs or pair.copied is :absent)
     and @scope.covers(pair)
     and @effect.fit(pair) is :contrary
 }

@@ -55,6 +55,10 @@ pub spec fn is_false_of(effect: Effect, aspect: Aspect, pair: Pair) -> Bool {
   }
 
   :present(source) = pair.source else return false
+  if pair.copied is :absent {
+    return source.kind == :link and effect is :link_followed | :link_stored_as_text
+  }
+
   :present(copied) = pair.copied else return false
   is_still_link = source.kind == :link and copied.kind == :link
   not would_make(effect, aspect, pair) and match effect {
