@@ -106,6 +106,14 @@ test "a missing top is a failure, and an unreadable one is unknown" {
   expect summary() == [". source denied"]
 }
 
+test "a top that can't be opened still has its mode and time compared" {
+  make_twins()
+  set_time("c", 1)
+  set_mode("c", 0)
+  expect summary() == [". copy denied", ". modes", ". times"]
+  expect walk("c", "./c/") fails SameFolder {}
+}
+
 test "whichever call fails, that's reported and the verdict is unknown" {
   make_twins()
   for calls_before in 0..1000 {
