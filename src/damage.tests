@@ -43,6 +43,7 @@ pub table Damage | sentence: Str {
   join_files     | ""
   deny_source    | ""
   deny_copy      | ""
+  deny_tops      | ""
 }
 
 // The time, a few days after the source's, when the copy is made.
@@ -165,11 +166,13 @@ fn Copier.copy_entry(edit self, path: Str, to: Str) {
 // Takes away the right to read some files and folders, or even to look an entry up.
 fn Copier.deny_some(edit self) {
   for path in @world.nodes.keys() {
-    if not path.has('/')
-        or not @does(if path.starts_with("c") { :deny_copy } else { :deny_source }) {
-      continue
+    is_denied = if path.has('/') {
+      @does(if path.starts_with("c") { :deny_copy } else { :deny_source })
+    } else {
+      @does(:deny_tops)
     }
 
+    if not is_denied { continue }
     if @rng.chance(0.25) {
       @world.hidden.push(path)
       continue
