@@ -3,7 +3,7 @@ import io
 import ./contents { Input }
 import ./entries { Listing }
 import ./follow { Substitute }
-import ./pairs { Pair, Problem, Side, Tree }
+import ./pairs { Entry, Pair, Problem, Side, Tree }
 import ./sharing
 
 // A folder that the walk is in. A tree has no listing if it has no folder at that path.
@@ -169,10 +169,19 @@ fn Walk.finish(edit self) {
   }
 }
 
+// Opening a top comes first, since that's what mounts one that's mounted on demand.
+fn describe_top(top: Path) -> Entry {
+  entries.describe(io.Folder.open_to_read(top)) catch io.Error { reason: :denied, .. } {
+    entry = entries.resolve(top) else fail io.error(top, :missing)
+    if entry.kind is not :folder { fail io.error(top, :not_folder) }
+    entry
+  }
+}
+
 // A top that isn't a folder is the user's mistake. One that can't be read is unknown, as any other
 // entry would be.
 fn look_up_top(edit pair: Pair, tree: Tree, top: Path) -> Side {
-  entry = entries.describe(io.Folder.open_to_read(top)) catch e {
+  entry = describe_top(top) catch e {
     if e.reason is :missing | :not_folder | :not_file { fail e }
     note(edit pair, Problem { tree, reason: e.reason })
     return :unreadable
@@ -189,9 +198,9 @@ pub fn walk(source_top: Path, copied_top: Path) -> List<Pair> {
   var top = Pair { path: ".", source: :absent, copied: :absent }
   top.source = look_up_top(edit top, :source, source_top)
   top.copied = look_up_top(edit top, :copied, copied_top)
-  :present(source_entry) = top.source else return [top]
-  :present(copied_entry) = top.copied else return [top]
-  if source_entry.id == copied_entry.id { fail SameFolder {} }
+  if top.source is :present(source) and top.copied is :present(copied) and source.id == copied.id {
+    fail SameFolder {}
+  }
 
   source = list_side(edit top, :source, () => io.Folder.open_to_read(source_top))
   copied = list_side(edit top, :copied, () => io.Folder.open_to_read(copied_top))

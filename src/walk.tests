@@ -103,7 +103,7 @@ test "a missing top is a failure, and an unreadable one is unknown" {
   make_twins()
   expect walk("s", "nowhere") fails io.Error { reason: :missing, .. }
   set_mode("s", 0)
-  expect summary() == [". source denied"]
+  expect summary() == [". modes", ". source denied"]
 }
 
 test "a top that can't be opened still has its mode and time compared" {

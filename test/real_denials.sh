@@ -117,9 +117,17 @@ done
 
 twins top
 chmod 0 c
-check 3 s c <<END
+check 1 s c <<END
+Leftovers (1)
+  .: mode 0755 became 0000
 Unknown (1)
-  .: can't read the entry in the copy: access is denied
+  .: can't read the folder in the copy: access is denied
+END
+chmod 0 s
+check 3 s c <<END
+Unknown (2)
+  .: can't read the folder in the copy: access is denied
+  .: can't read the folder in the source: access is denied
 END
 
 twins above-top
