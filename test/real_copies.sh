@@ -65,6 +65,8 @@ ln -s source alias
 check 2 source alias
 has 'the same folder'
 check 2 source source/pipe
+ln -s loop loop
+check 2 source loop
 
 # A report that was lost is no verdict.
 code=0
