@@ -106,6 +106,21 @@ test "a missing top is a failure, and an unreadable one is unknown" {
   expect summary() == [". modes", ". source denied"]
 }
 
+test "whatever isn't a folder is refused as either top" {
+  make_twins()
+  make_file("x/file")
+  make_file("x/locked")
+  set_mode("x/locked", 0)
+  make_pipe("x/pipe")
+  make_link("x/loop", "loop")
+  name = each("missing", "file", "locked", "pipe", "loop", "n".repeat(256))
+  make_link("x/link", name)
+
+  bad: Path = each("x/{name}", "x/{name}/below", "x/link")
+  expect walk(bad, "c") fails io.Error { .. }
+  expect walk("s", bad) fails io.Error { .. }
+}
+
 test "a top that can't be opened still has its mode and time compared" {
   make_twins()
   set_time("c", 1)
