@@ -182,7 +182,7 @@ fn describe_top(top: Path) -> Entry {
 // entry would be.
 fn look_up_top(edit pair: Pair, tree: Tree, top: Path) -> Side {
   entry = describe_top(top) catch e {
-    if e.reason is :missing | :not_folder | :not_file { fail e }
+    if e.reason is :missing | :not_folder | :not_file | :invalid { fail e }
     note(edit pair, Problem { tree, reason: e.reason })
     return :unreadable
   }
