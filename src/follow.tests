@@ -116,3 +116,9 @@ test "a link that was left out wasn't replaced" {
   make_folder("c")
   expect followed.is_contradicted_by(at("l")) and stored_as_text.is_contradicted_by(at("l"))
 }
+
+test "a link whose name has two dots and a backslash is followed like any other" {
+  for path in ["outside/a", `c/..\l`] { make_file(path) }
+  make_link(`s/..\l`, "../outside/a")
+  expect at(`..\l`).problems == [] and followed.explains(at(`..\l`))
+}
