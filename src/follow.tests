@@ -122,3 +122,19 @@ test "a link whose name has two dots and a backslash is followed like any other"
   make_link(`s/..\l`, "../outside/a")
   expect at(`..\l`).problems == [] and followed.explains(at(`..\l`))
 }
+
+// Each of these means something to some system, or isn't text.
+const name_pieces: List<List<u8>> = [[], ['.', '.'], ['\\'], ['c', ':'], [' '], ['\n'], [0xff]]
+
+test "what a link and its folder are called makes no difference" {
+  name = system.decode_file_name(concat([each(name_pieces), each(name_pieces), each(name_pieces)]))
+  if name is "" | ".." { return }
+  (target, inner) = each(("outside/a", ""), ("outside", "/a"))
+  path = "{name}/{name}"
+  make_file("outside/a")
+  make_link("s/{path}", "../../{target}")
+  make_file("c/{path}{inner}")
+
+  expect followed.explains(at(path)) and at("{path}{inner}").contents is :same
+  expect walk("s", "c").all(pair => pair.problems.is_empty())
+}

@@ -18,7 +18,7 @@ pub fn make_file(path: Str, bytes: [u8] = "text") {
 pub fn make_link(path: Str, target: Str) {
   make_parent(path)
   here().with_parent(path, (folder, name) => {
-    expect FileControl.any_link_in(target, folder.handle, name) is :done
+    expect FileControl.any_link_in(target, folder.handle, system.raw_name_bytes(name)) is :done
   })
 }
 
