@@ -4,4 +4,4 @@ stet 55 sha384:26ddffcae810c9e652173bd82c143449b901fbec22662ef3d37be99e9c436ea6b
 limits src/main.stet
   // A link that the copy replaced may lead anywhere, and its target has to be read to tell.
   may read anything
-  only src/follow may use Path.any_links
+  only src/follow may use system.any_path

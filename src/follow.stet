@@ -3,14 +3,16 @@
 // tool.
 import file_details
 import io
+import system
 import ./contents { Input }
 import ./entries { reading }
 import ./pairs { Entry, Pair }
 
-// A path that leads through the links at and above `below`.
+// A path that leads through the links at and above `below`. `Path.any_links` wouldn't do, since it
+// keeps a path inside its folder if a name has two dots next to a backslash.
 pub fn path_through(source_top: Path, below: Str) -> Path {
   path = source_top.inside(below) else panic("a path from listings is a safe relative one")
-  path.any_links()
+  system.any_path(path.display())
 }
 
 // What the copy has in a link's place.
