@@ -61,6 +61,13 @@ check 1 source exact
 has 'Leftovers (1)'
 has '"docs/odd\x0a\xff": contents differ'
 
+# A file in /proc says that its size is 0. On many servers, /etc/mtab is a link to one.
+mkdir etc
+ln -s /proc/version etc/version
+cp -RL etc etc-copy
+check 1 etc etc-copy
+has 'version: link became a file that matches its target'
+
 ln -s source alias
 check 2 source alias
 has 'the same folder'
