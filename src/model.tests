@@ -59,7 +59,7 @@ fn Spot.judge_replacement(edit self, world: World, link: Str, substitute: Str) -
 
   target = world.node(path)
   is_match = match (target.shape, copied.shape) {
-    (:file(expected), :file(found)) if expected.size == found.size => expected == found
+    (:file(expected), :file(found)) => expected == found
     (:folder, :folder) => {
       (expected, found) = (world.names_in(path), world.names_in(substitute))
       expected.size + found.size == 0 or expected.any(entry => found.has(entry))
