@@ -21,8 +21,8 @@
 - A missing name or a changed kind is that path's only difference. But a link that was replaced by
   its target also has that target's mode, time and entries compared with the copy's.
 - A file that matches a link's target, and also holds that target's name, supports both causes.
-  Whatever replaced a link is compared with its target, so a target that can't be reached, or a loop
-  of links, is unknown.
+  Whatever replaced a link is compared with its target, so a target that can't be reached or read, or
+  a loop of links, is unknown.
 - A folder counts as a link's target if the two share a name, or both are empty.
 - The two top folders are compared too, as ".". Either may be named through a link. Mounts below
   them are entered.

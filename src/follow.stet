@@ -25,9 +25,9 @@ fn Substitute.holds_text(self, text: [u8]) -> Bool {
     and reading(:copied, () => @folder.read(@name, text.size)) == text
 }
 
-// A file that matches is evidence about line endings too, so this notes those in the pair.
+// Sizes settle nothing, since a target in /proc or /sys reports a wrong one. A file that matches is
+// evidence about line endings too, so this notes those in the pair.
 fn Substitute.matches_file(self, edit pair: Pair, path: Path, target: Entry) -> Bool {
-  if target.size != @entry.size { return false }
   source = Input {
     tree: :source,
     file: reading(:source, () => file_details.open_regular_file(path)),
