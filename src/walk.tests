@@ -190,3 +190,20 @@ test "whichever call fails on a damaged copy, no difference is invented" {
 
   panic("the walk never ran out of calls to fail")
 }
+
+// How many reads of files a walk of the two trees takes.
+fn reads_to_walk(source: Path, copied: Path) -> Int {
+  before = Disk.read_at_yielding.calls.size
+  _ = walk(source, copied)
+  Disk.read_at_yielding.calls.size - before
+}
+
+test "a file with many names is read once" {
+  for top in ["s", "c"] { make_file("{top}/a") }
+  reads = reads_to_walk("s", "c")
+  for top in ["s", "c"] {
+    for number in 0..10 { make_hard_link("{top}/{number}", "{top}/a") }
+  }
+
+  expect reads > 0 and reads_to_walk("s", "c") == reads
+}
