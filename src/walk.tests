@@ -207,3 +207,39 @@ test "a file with many names is read once" {
 
   expect reads > 0 and reads_to_walk("s", "c") == reads
 }
+
+// There are few files, so that names often share one. They match, differ or are cut off.
+table Body | text: Str {
+  unix     | "a\n"
+  windows  | "a\r\n"
+  cut      | "a"
+}
+
+type Original = absent | file(Body) | link_to(Body)
+
+// Makes `count` names for each of the entries, in a source and a copy below `top`.
+fn make_names(top: Str, entries: [(Original, Body?)], count: Int) {
+  for side in ["s", "c"] { make_folder("{top}/{side}") }
+  for at, (source, copied) in entries {
+    for number in 0..count {
+      name = "{at}-{number}"
+      match source {
+        :absent => {}
+        :file(body) => make_hard_link("{top}/s/{name}", "originals/{body.name}")
+        :link_to(body) => make_link("{top}/s/{name}", "../../originals/{body.name}")
+      }
+
+      if copied is some(body) { make_hard_link("{top}/c/{name}", "copies/{body.name}") }
+    }
+  }
+}
+
+test "more names for the same files take no more reads" (entries: List<(Original, Body?)>) {
+  for body in Body.all {
+    for folder in ["originals", "copies"] { make_file("{folder}/{body.name}", body.text) }
+  }
+
+  make_names("few", entries, 1)
+  make_names("many", entries, 3)
+  expect reads_to_walk("many/s", "many/c") == reads_to_walk("few/s", "few/c")
+}
