@@ -6,6 +6,7 @@ import io
 import system
 import ./contents { Input }
 import ./entries { reading }
+import ./memo { Memo }
 import ./pairs { Entry, Pair }
 
 // A path that leads through the links at and above `below`. `Path.any_links` wouldn't do, since it
@@ -27,7 +28,13 @@ fn Substitute.holds_text(self, text: [u8]) -> Bool {
 
 // Sizes settle nothing, since a target in /proc or /sys reports a wrong one. A file that matches is
 // evidence about line endings too, so this notes those in the pair.
-fn Substitute.matches_file(self, edit pair: Pair, path: Path, target: Entry) -> Bool {
+fn Substitute.matches_file(
+  self,
+  edit pair: Pair,
+  path: Path,
+  target: Entry,
+  edit memo: Memo,
+) -> Bool {
   source = Input {
     tree: :source,
     file: reading(:source, () => file_details.open_regular_file(path)),
@@ -35,7 +42,7 @@ fn Substitute.matches_file(self, edit pair: Pair, path: Path, target: Entry) -> 
   }
 
   copied = Input { tree: :copied, file: reading(:copied, () => @folder.open(@name)), entry: @entry }
-  found = contents.compare(source, copied)
+  found = memo.compare(source, copied)
   if found.contents is not :same { return false }
   (pair.contents, pair.source_endings) = (found.contents, found.source_endings)
   true
@@ -49,9 +56,9 @@ fn Substitute.matches_folder(self, path: Path) -> Bool {
   source_names == copied_names or source_names.has_any(copied_names)
 }
 
-fn Substitute.matches(self, edit pair: Pair, path: Path, target: Entry) -> Bool {
+fn Substitute.matches(self, edit pair: Pair, path: Path, target: Entry, edit memo: Memo) -> Bool {
   target.kind == @entry.kind and match target.kind {
-    :file => @matches_file(edit pair, path, target)
+    :file => @matches_file(edit pair, path, target, edit memo)
     :folder => @matches_folder(path)
     else => target.device_numbers == @entry.device_numbers
   }
@@ -64,10 +71,10 @@ pub fn check_name(edit pair: Pair, substitute: Substitute) {
   pair.replacement.holds_name = substitute.holds_text(link.target)
 }
 
-pub fn check_target(edit pair: Pair, source_top: Path, substitute: Substitute) {
+pub fn check_target(edit pair: Pair, source_top: Path, substitute: Substitute, edit memo: Memo) {
   path = path_through(source_top, pair.path)
   if reading(:source, () => entries.resolve(path)) is some(target)
-      and substitute.matches(edit pair, path, target) {
+      and substitute.matches(edit pair, path, target, edit memo) {
     pair.replacement.is_target = true
     pair.source = :present(target)
   } else {

@@ -99,9 +99,10 @@ test "a device is a link's target only if it has the target's numbers" {
   null = Entry { ..samples.entry(:char_device), device_numbers: (1, 3) }
   folder = io.Folder.open_to_read(".")
   substitute = Substitute { folder, name: "l", entry: null }
-  var pair = samples.pair()
-  expect substitute.matches(edit pair, "target", null)
-  expect not substitute.matches(edit pair, "target", Entry { ..null, device_numbers: (1, 5) })
+  var pair = samples.pair(), memo = Memo.new()
+  expect substitute.matches(edit pair, "target", null, edit memo)
+  zero = Entry { ..null, device_numbers: (1, 5) }
+  expect not substitute.matches(edit pair, "target", zero, edit memo)
 }
 
 test "a loop of links that was replaced is unknown" {

@@ -3,6 +3,7 @@ import io
 import ./contents { Input }
 import ./entries { Listing }
 import ./follow { Substitute }
+import ./memo { Memo }
 import ./pairs { Entry, Pair, Problem, Side, Tree }
 import ./sharing
 
@@ -28,9 +29,9 @@ fn open_side(edit pair: Pair, tree: Tree, open: fn() -> io.File fails io.Error) 
   Input { tree, file, entry }
 }
 
-fn read_side(edit pair: Pair, input: Input?) {
+fn read_side(edit pair: Pair, input: Input?, edit memo: Memo) {
   file = input else return
-  file.check_readable() catch problem { note(edit pair, problem) }
+  memo.check_readable(file) catch problem { note(edit pair, problem) }
 }
 
 // Lists one side of a pair, if that's a folder.
@@ -84,35 +85,37 @@ fn Level.look_up(self, edit pair: Pair, tree: Tree, name: Str) -> Side {
   :present(entry)
 }
 
-fn compare_files(edit pair: Pair, source: Input, copied: Input) {
-  found = contents.compare(source, copied)
+fn compare_files(edit pair: Pair, source: Input, copied: Input, edit memo: Memo) {
+  found = memo.compare(source, copied)
   (pair.contents, pair.source_endings) = (found.contents, found.source_endings)
 }
 
-fn Level.compare(self, edit pair: Pair, name: Str, source_top: Path) {
+fn Level.compare(self, edit pair: Pair, name: Str, source_top: Path, edit memo: Memo) {
   source = open_side(edit pair, :source, () => @folder(:source).open(name))
   copied = open_side(edit pair, :copied, () => @folder(:copied).open(name))
   if source is some(original) and copied is some(duplicate) {
-    compare_files(edit pair, original, duplicate) catch problem { note(edit pair, problem) }
+    compare_files(edit pair, original, duplicate, edit memo) catch problem {
+      note(edit pair, problem)
+    }
   }
 
   if pair.source.has_kind(:link) and pair.copied is :present(entry) and entry.kind is not :link {
     substitute = Substitute { folder: @folder(:copied), name, entry }
     follow.check_name(edit pair, substitute) catch problem { note(edit pair, problem) }
-    follow.check_target(edit pair, source_top, substitute) catch problem {
+    follow.check_target(edit pair, source_top, substitute, edit memo) catch problem {
       note(edit pair, problem)
     }
   }
 
   // Files that don't match haven't been read to their ends, and a bad block may be why they don't.
   if pair.contents is not :same {
-    read_side(edit pair, source)
-    read_side(edit pair, copied)
+    read_side(edit pair, source, edit memo)
+    read_side(edit pair, copied, edit memo)
   }
 }
 
 // Finds out all about one name, but for what's below it.
-fn Level.examine(self, name: Str, source_top: Path) -> Pair {
+fn Level.examine(self, name: Str, source_top: Path, edit memo: Memo) -> Pair {
   path = if @path == "." { "{name}" } else { "{@path}/{name}" }
   is_in_lone_folder = @source is none or @copied is none
   var pair = Pair {
@@ -126,7 +129,7 @@ fn Level.examine(self, name: Str, source_top: Path) -> Pair {
   pair.source = @look_up(edit pair, :source, name)
   pair.copied = @look_up(edit pair, :copied, name)
 
-  @compare(edit pair, name, source_top)
+  @compare(edit pair, name, source_top, edit memo)
   pair
 }
 
@@ -144,11 +147,11 @@ fn Level.enter(self, edit pair: Pair, name: Str, source_top: Path) -> Level? {
 }
 
 // The levels are in a list, and not on the stack, because a tree can be of any depth.
-type Walk { source_top: Path, pairs: List<Pair>, levels: List<Level> = [] }
+type Walk { source_top: Path, pairs: List<Pair>, levels: List<Level> = [], memo: Memo }
 
 fn Walk.visit(edit self, take level: Level) {
   for name in level.names() {
-    pair = level.examine(name, @source_top)
+    pair = level.examine(name, @source_top, edit @memo)
     if pair.has_folder() { level.subfolders.push((name, @pairs.size)) }
     @pairs.push(pair)
   }
@@ -206,7 +209,7 @@ pub fn walk(source_top: Path, copied_top: Path) -> List<Pair> {
   copied = list_side(edit top, :copied, () => io.Folder.open_to_read(copied_top))
   level = level_for(top, source, copied) else return [top]
 
-  var state = Walk { source_top, pairs: [top] }
+  var state = Walk { source_top, pairs: [top], memo: Memo.new() }
   state.visit(level)
   state.finish()
   sharing.compare(edit state.pairs)
