@@ -138,6 +138,12 @@ test "targets that were moved to another folder" {
     == ["Every link whose target starts with /old/ had that changed to /srv/gold/ +2 -1"]
 }
 
+test "a folder that was moved but kept its name isn't confused with the rest of the disk" {
+  moved = ["a", "b"].map(name => with_targets("/srv/data/{name}", "/mnt/srv/data/{name}"))
+  expect found(moved + repeated(2, with_targets("/usr/lib", "/usr/lib")), :targets)
+    == ["Every link whose target starts with /srv/data/ had that changed to /mnt/srv/data/ +2 -0"]
+}
+
 test "targets that were given a prefix" {
   pairs = [with_targets("a", "/munged/a"), with_targets("/b", "/munged//b")]
   expect found(pairs, :targets) == ["Every link had /munged/ put before its target +2 -0"]
