@@ -158,6 +158,26 @@ test "any two links that changed alike have a cause" (before: List<Bool>, after:
   expect found(repeated(2, pair), :targets).is_empty() == (before == after)
 }
 
+type Step = a | b
+
+fn folder_at(steps: [Step]) -> Text { "/{steps.map(step => "{step.name}/").join("")}" }
+
+test "any rewriting of one folder to another is explained in full" (
+  from: List<Step>,
+  to: List<Step>,
+  others: List<List<Step>>,
+) {
+  if from == to { return }
+  (before, after) = (folder_at(from), folder_at(to))
+  targets = ["{before}x", "{before}y"] + others.map(steps => "{folder_at(steps)}z")
+  pairs = targets.map(target => {
+    with_targets(target, target.strip_prefix(before).map(rest => "{after}{rest}") else target)
+  })
+
+  account = explain(pairs, :targets, propose(pairs, :targets))
+  expect account.findings.map(finding => finding.contradictions) == [0] and account.leftovers == []
+}
+
 test "hard links that were broken" {
   broken = Pair { ..kept("a"), sharing: Sharing { names_in_source: 3, parted_from: 0 } }
   intact = Pair { ..kept("b"), sharing: Sharing { names_in_source: 2, names_in_copy: 2 } }
