@@ -52,6 +52,8 @@
 - A time that was kept contradicts a reset to a span of time, even if it lies in that span.
 - If two causes explain a difference, the one with the most support, less contradictions, takes it.
   But a rounding, or a shift of up to 26 hours, comes before any other cause of times.
+- A rewriting of targets is shown with the shortest start that fits, unless fewer links contradict
+  it for the deepest folder that all the rewritten targets were in.
 - Only the commonest guesses are tried, such as 32 patterns of missing names. The rest are leftovers.
 - A text file is one with no zero byte in its first 8,000, and those decide what line endings it has.
 - A name with a space, a quote, a backslash or an unprintable byte is printed in quotes, with
