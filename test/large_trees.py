@@ -25,13 +25,13 @@ def make_wide(top, mode):
     os.chmod(top, 0o755)
 
 
-def make_deep(top, text):
+def make_deep(top, make_bottom):
     start = os.getcwd()
     for name in [top] + ["a-name-of-some-length"] * 500:
         os.mkdir(name)
         os.utime(".", (0, 0))
         os.chdir(name)
-    write("bottom", text, 0o644)
+    make_bottom()
     os.utime(".", (0, 0))
     os.chdir(start)
 
@@ -43,7 +43,12 @@ wide = report("wide", "wide-copy")
 assert "explains 29,999 differences, contradicted by 1 entry" in wide, wide
 assert wide.endswith("Leftovers (1)\n  777: contents differ\n"), wide
 
-make_deep("deep", "a")
-make_deep("deep-copy", "b")
+make_deep("deep", lambda: write("bottom", "a", 0o644))
+make_deep("deep-copy", lambda: write("bottom", "b", 0o644))
 deep = report("deep", "deep-copy")
 assert "Leftovers (1)" in deep and deep.endswith("/bottom: contents differ\n"), deep
+
+# A link can only be followed by its whole path, so down here its replacement is unknown.
+make_deep("deep-link", lambda: os.symlink("/dev/null", "bottom"))
+deep = report("deep-link", "deep")
+assert "/bottom: link became a file\n\nUnknown (1)\n" in deep, deep

@@ -61,6 +61,22 @@ check 1 source exact
 has 'Leftovers (1)'
 has '"docs/odd\x0a\xff": contents differ'
 
+# The fake disk can't hold a socket. tar leaves them out.
+mkdir sockets no-sockets
+python3 -c 'import socket; socket.socket(socket.AF_UNIX).bind("sockets/first")'
+ln sockets/first sockets/second
+ln -s first sockets/link
+cp -a sockets same-sockets
+check 0 sockets same-sockets
+cp -RLp sockets split-sockets
+check 1 sockets split-sockets
+has 'link: link became a socket that matches its target'
+has 'first: no longer shares a file with second'
+tar -C sockets --format=posix -cf - . 2> /dev/null | tar -C no-sockets -xpf -
+check 1 sockets no-sockets
+has 'Every socket was left out'
+lacks Leftovers
+
 # A file in /proc says that its size is 0. On many servers, /etc/mtab is a link to one.
 mkdir etc
 ln -s /proc/version etc/version
