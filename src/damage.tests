@@ -173,7 +173,10 @@ fn Copier.deny_some(edit self) {
     }
 
     if not is_denied { continue }
-    if @rng.chance(0.25) {
+
+    // The fake disk would let a link lead through a hidden folder, so out is only locked by its
+    // mode.
+    if path != "out" and @rng.chance(0.25) {
       @world.hidden.push(path)
       continue
     }
