@@ -6,6 +6,17 @@
   "identical". Every report says so.
 - **Which times?** Only modification times. Reading a file changes its access time, and no copy can
   keep a change time.
+- **Should a missing file contradict "every file was emptied"?** Causes of contents, modes, times,
+  link targets and sharing are taken to be about the copies that exist, so it doesn't. If it did, a
+  copy that's half missing would lose all of those causes.
+- **Should dangling links be a cause?** `cp -RL` leaves them out. They're now leftovers, or go under
+  whatever else they have in common, such as `*.js`. Telling which links dangle would mean following
+  every link in the source.
+- **Should a span of time leave out a stray?** "Reset to between…" runs from the earliest new time
+  to the latest, so one file that was touched years after the copy stretches it, and isn't a
+  leftover.
+- **What if one folder is mounted in both trees?** It's compared with itself and matches, though
+  emptying the source would empty it in the copy too. Only two tops that are one folder are refused.
 
 ## Rules that must always hold
 1. A copy is called identical only if nothing that's compared differs.
@@ -21,25 +32,25 @@
 - A missing name or a changed kind is that path's only difference. But a link that was replaced by
   its target also has that target's mode, time and entries compared with the copy's.
 - A file that matches a link's target, and also holds that target's name, supports both causes.
-  Whatever replaced a link is compared with its target, so a target that can't be reached or read, or
-  a loop of links, is unknown.
+  Whatever replaced a link is compared with its target, so a target that can't be reached or read,
+  or a loop of links, is unknown.
 - A folder counts as a link's target if the two share a name, or both are empty.
 - The two top folders are compared too, as ".". Either may be named through a link. Mounts below
   them are entered.
 - Times are compared to the nanosecond. A link's mode isn't compared. A device's contents are its
   numbers, and pipes, sockets and devices are never read.
 - Sharing is compared among the names that are in both trees with the same kind. Hard links from
-  outside a tree don't count.
+  outside a tree don't count, and nor do names below a link that was replaced by its target.
 - An entry that changes or vanishes while it's being read is unknown.
 - A folder that can't be both listed and searched counts as one unknown in every aspect, and nothing
   below it is reported from either tree. So does a folder in place of a link whose target can't be
   read, and an entry that can't be looked up at all.
-- An aspect with differences is "lost" if nothing was kept, "mostly preserved" if at least nine in ten
-  were, and otherwise "partly preserved". One with only unknowns against it is "unknown".
+- An aspect with differences is "lost" if nothing was kept, "mostly preserved" if at least nine in
+  ten were, and otherwise "partly preserved". One with only unknowns against it is "unknown".
 - A cause is shown only if it explains at least two differences, and more than contradict it. So a
   change to a minority of the tree, such as one subfolder's modes, stays among the leftovers.
-- An entry contradicts a cause if the cause's sentence is false of it, and that aspect of it could be
-  compared. So a missing or unreadable file contradicts no cause of contents. But a link that was
+- An entry contradicts a cause if the cause's sentence is false of it, and that aspect of it could
+  be compared. So a missing or unreadable file contradicts no cause of contents. But a link that was
   left out does contradict "every link was replaced".
 - "Was left out" is about the source's entries, and "was added" about the copy's. The top folder
   counts for neither, and what came or went with its folder counts for no other cause.
@@ -54,7 +65,11 @@
   But a rounding, or a shift of up to 26 hours, comes before any other cause of times.
 - A rewriting of targets is shown with the shortest start that fits, unless fewer links contradict
   it for the deepest folder that all the rewritten targets were in.
-- Only the commonest guesses are tried, such as 32 patterns of missing names. The rest are leftovers.
-- A text file is one with no zero byte in its first 8,000, and those decide what line endings it has.
+- Only the commonest guesses are tried, such as 32 patterns of missing names. The rest are
+  leftovers.
+- Whether two files match is decided by their bytes. The sizes that are printed, or that choose
+  among causes of contents, are those that the file system reports.
+- A text file is one with no zero byte in its first 8,000, and those decide what line endings it
+  has.
 - A name with a space, a quote, a backslash or an unprintable byte is printed in quotes, with
   unprintable bytes as `\xNN`. Times are printed in UTC.

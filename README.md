@@ -63,9 +63,11 @@ A cause of modes or times may cover only files, only folders or only links. NOTE
 rules.
 
 ## What to expect
-- It reads every byte of both trees, which may update access times. To tell whether a link was
-  replaced by its target, it reads that target, even outside SOURCE. It follows no other link below
-  the two tops.
+- It reads every byte of both trees, which may update access times. A file with many names isn't
+  read again for each. To tell whether a link was replaced by its target, it reads that target, even
+  outside SOURCE. It follows no other link below the two tops.
+- A tree can be of any depth, but two things are then unknown: what replaced a link whose path is
+  over about 4,000 bytes, and what's below more levels that branch than half of `ulimit -Hn`.
 - A million empty files on each side took 15 s and 450 MB. Memory doesn't grow with a file's size.
 - It takes no snapshot, so it misses a change to an entry that it has already read.
 
@@ -78,15 +80,18 @@ The walk records what each tree has at each path. These are proved of whatever i
 - In every aspect, each difference goes under exactly one cause or among the leftovers.
 - A cause takes only differences that it would have made, and its count of contradictions is the
   number of entries that it's known to be false of. No entry does both. src/meanings.stet says what
-  each cause means.
+  each cause means. A missing entry counts only toward causes of names and kinds.
+- A link that was kept or left out counts against "every link was replaced…", unless it went with
+  its folder.
 - A cause that only strips bits never takes a gained permission. One that only rounds times never
   takes a time that's out by a whole unit. A time that was kept counts against "every entry had its
   time reset to between…". No cause of contents takes a file that was found to be neither cut off
   nor converted.
 
 And of the steps around those:
-- If nothing writes to two files while they're compared, they're found to be the same exactly when
-  their bytes are, and cut off exactly when the copy is a shorter start of the source.
+- If a comparison of two files gives an answer, and nothing wrote to them meanwhile, they're found
+  to be the same exactly when their bytes are, and cut off exactly when the copy is a shorter start
+  of the source.
 - Among the names that count toward sharing, one is found to differ exactly when the trees disagree
   on which others share its file.
 - Unless the arguments are refused or ask for help, the exit code is the verdict on what the walk
@@ -97,17 +102,20 @@ arithmetic and indexes that aren't proved are checked at run time.
 
 ### Only tested
 - The walk: that it visits every path, records it faithfully, and reports all that's unreadable.
+- That files that can be read do get an answer, and that it's reused only for other names of the
+  same two files.
 - Whether a link was replaced by its target, whether line endings were converted, and which names
   count toward sharing.
 - Which entries a cause is about, such as those that match `*.log`, and guessing the causes.
+  The proofs would allow a report with no causes, and only leftovers.
 - The printed text, and that a cause's sentence says what the proofs take it to mean.
 
-The main test makes damaged copies on a fake disk, with every two of 38 kinds of damage and with
+The main test makes damaged copies on a fake disk, with every two of 39 kinds of damage and with
 random mixes. The trees have hard links, pipes, live and dangling links, and unreadable entries. A
 model that imports none of the program checks each line of the report. It reads each cause's
 sentence, does what it says to the source, and compares that with the copy. These trees have short
-files and plain names, and no devices or sockets. Long files, odd names and devices have just a few
-examples each, and sockets have none.
+files and plain names, and no devices or sockets. Links are also tried under a few hundred odd
+names. Long files, devices and sockets have just a few examples each.
 
 Other tests fail each disk call of a walk in turn. On a real disk, the built program grades copies
 made by `cp` and `tar`, very wide and deep trees, and trees where the kernel denies it access. If
