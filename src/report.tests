@@ -4,6 +4,7 @@ import system { FakeDisk }
 import ./audit
 import ./conversions { Unit }
 import ./damage { Damage, damaged }
+import ./mounts { Mounts }
 import ./propose { propose }
 import ./samples
 import ./sentences
@@ -170,4 +171,37 @@ test "the loss of any one mode bit is seen, and rightly named" {
 test "each unit of time is as long as its title says" {
   unit = each(Unit.all)
   expect sentences.nanos_in(unit.title) == unit.nanos
+}
+
+// Makes two trees that match, each with a file and a folder.
+fn make_data_twins() {
+  for top in ["s", "c"] {
+    for name in ["a", "data/one", "data/two"] { make_file("{top}/{name}") }
+  }
+
+  level_times()
+}
+
+fn exit_code() -> u8 { grades.verdict(walk("s", "c")).exit_code }
+
+test "folders on two devices are two folders, though their inode numbers agree" {
+  make_data_twins()
+  var disks = Mounts {}
+  for (top, device) in [("s", 101), ("c", 102)] {
+    disks.renumber(top, device, 2)
+    disks.renumber("{top}/data", device, 12)
+  }
+
+  with FileInfo = take disks {
+    expect report_lines(true)[0] == "Verdict: identical" and exit_code() == 0
+  }
+}
+
+test "a report is the same if only their devices tell entries apart" (seed: u64) {
+  world = damaged(seed, [:split_files, :join_files, :corrupt, :follow_links], spared: 0.4)
+  world.put_on_disk()
+  expected = printed(true)
+  var disks = Mounts {}
+  for path, node in world.nodes { disks.renumber(path, device: node.inode, inode: 2) }
+  with FileInfo = take disks { expect printed(true) == expected }
 }
