@@ -205,3 +205,29 @@ test "a report is the same if only their devices tell entries apart" (seed: u64)
   for path, node in world.nodes { disks.renumber(path, device: node.inode, inode: 2) }
   with FileInfo = take disks { expect printed(true) == expected }
 }
+
+test "a folder that's mounted in both trees is unknown, and nothing below it is counted" {
+  make_data_twins()
+  var one_data = Mounts {}
+  for top in ["s", "c"] { one_data.renumber("{top}/data", 101, 2) }
+  unknown = "\nUnknown (1)\n  data: is the same folder in both trees\n"
+
+  with FileInfo = take one_data {
+    expect exit_code() == 3
+    expect printed(true).ends_with("ACLs.\n{unknown}")
+    expect report_lines(true)[3..10].join("\n") == """
+      names                  3           0           1  unknown
+      kinds                  3           0           1  unknown
+      contents               1           0           1  unknown
+      modes                  3           0           1  unknown
+      times                  3           0           1  unknown
+      link targets           0           0           1  unknown
+      shared files           0           0           1  unknown
+      """
+
+    make_file("c/a", "next")
+    level_times()
+    expect exit_code() == 1
+    expect printed(true).ends_with("Leftovers (1)\n  a: contents differ\n{unknown}")
+  }
+}
