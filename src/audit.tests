@@ -102,6 +102,7 @@ pub fn check(world: World, report: Str) {
   (printed, spots) = (read(report), model.spots(world))
   expected = differences(spots)
   unknowns = spots.flat_map(spot => {
+    if spot.is_one_folder { return ["{spot.path}: is the same folder in both trees"] }
     spot.unreadable.map(what => "{spot.path}: can't read the {what}: access is denied")
   })
 

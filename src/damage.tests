@@ -41,6 +41,7 @@ pub table Damage | sentence: Str {
   corrupt        | ""
   edit_later     | ""
   join_files     | ""
+  mount_folders  | ""
   deny_source    | ""
   deny_copy      | ""
   deny_tops      | ""
@@ -155,6 +156,7 @@ fn Copier.copy_entry(edit self, path: Str, to: Str) {
   @world.add(to, Node { shape, mode, nanos, inode: 0 })
   if shape is not :folder { return }
 
+  if to != "c" and @does(:mount_folders) { @world.nodes[to] = original }
   for name in @world.names_in(from) { @copy_entry("{from}/{name}", "{to}/{name}") }
   if @does(:litter) { @add_new("{to}/._{@rng.below(100)}", :file("fork")) }
   if @does(:add_folders) {

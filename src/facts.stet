@@ -54,8 +54,21 @@ pub spec fn is_changed(aspect: Aspect, pair: Pair) -> Bool {
   applies(aspect, pair) and not is_unread(aspect, pair) and not matches(aspect, pair)
 }
 
+// Whether emptying the source's folder here would empty the copy's. What replaced a link is left
+// out, since the source has only the link, and that differs already.
+pub spec fn is_only_copy(pair: Pair) -> Bool {
+  :present(source) = pair.source else return false
+  :present(copied) = pair.copied else return false
+  source.kind == :folder
+    and source.id.device == copied.id.device
+    and source.id.inode == copied.id.inode
+    and pair.replacement.is_target != true
+    and not pair.is_behind_link
+}
+
 // Whether there may be a folder here that wasn't listed.
 pub spec fn is_unlisted(pair: Pair) -> Bool {
+  if is_only_copy(pair) { return true }
   source_failed = pair.problems.any(problem => problem.tree is :source)
   copy_failed = pair.problems.any(problem => problem.tree is :copied)
   match (pair.source, pair.copied) {

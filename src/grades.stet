@@ -1,5 +1,5 @@
 // Grades each aspect of a copy, and gives the verdict on the whole of it.
-import ./facts { is_changed, is_in_doubt, is_kept }
+import ./facts { is_changed, is_in_doubt, is_kept, is_only_copy }
 import ./pairs { Aspect, Pair }
 
 pub data Tally { kept: Size, differing: Size, unknown: Size }
@@ -52,6 +52,7 @@ spec fn is_faithful(pair: Pair) -> Bool {
   :present(source) = pair.source else return false
   :present(copied) = pair.copied else return false
   pair.problems.size == 0
+    and not is_only_copy(pair)
     and source.kind == copied.kind
     and source.kind != :unknown
     and pair.replacement.is_target != true

@@ -14,6 +14,7 @@ pub data Spot {
   is_target: Bool? = none,
   holds_name: Bool? = none,
   unreadable: List<Text> = [],  // such as "file in the copy"
+  is_one_folder: Bool = false,
   hides_entries: Bool = false,
   is_empty_folder: Bool = false,
   is_in_lone_folder: Bool = false,
@@ -81,6 +82,10 @@ fn Spot.judge_replacement(edit self, world: World, link: Str, substitute: Str) -
 
 fn visit(edit found: List<Spot>, world: World, take spot: Spot, take place: Place) {
   (spot.source, spot.copied) = (look(world, place.source), look(world, place.copied))
+  if spot.source.kind() == "folder" and spot.source == spot.copied and not spot.is_behind_link {
+    return found.push(Spot { ..spot, is_one_folder: true, hides_entries: true })
+  }
+
   if spot.source.kind() == "link" and spot.copied is :shown(_) and spot.copied.kind() != "link" {
     target = spot.judge_replacement(world, place.source else "", place.copied else "")
     if target is not none { place.source = target }

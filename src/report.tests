@@ -127,11 +127,15 @@ test "each blanket damage is given its own cause" {
 }
 
 fn check_report_on(world: World) {
-  world.put_on_disk()
+  world.make_entries()
+  folders = world.mounts()
+  world.set_times_and_modes()
   Fs.denied = world.hidden
-  full_report = printed(true)
-  audit.check(world, full_report)
-  audit.check_brief(printed(false), full_report)
+  with FileInfo = take folders {
+    full_report = printed(true)
+    audit.check(world, full_report)
+    audit.check_brief(printed(false), full_report)
+  }
 }
 
 test "the report is true of a copy that has any two kinds of damage" {

@@ -1,13 +1,14 @@
 // Entries and pairs for the tests that need no disk.
 import system { FileKind, FileTime }
-import ./pairs { Entry, Mode, Pair }
+import ./pairs { Entry, FileId, Mode, Pair }
 
 pub fn entry(kind: FileKind = :file, mode: Mode = 0o644, nanos: Int = 0) -> Entry {
   Entry { kind, mode, modified: FileTime.from_nanos(nanos) }
 }
 
 pub fn pair(source: Entry = entry(), copied: Entry = entry(), path: Str = "a") -> Pair {
-  Pair { path, source: :present(source), copied: :present(copied), contents: :same }
+  on_other_disk = Entry { ..copied, id: FileId { ..copied.id, device: copied.id.device + 1 } }
+  Pair { path, source: :present(source), copied: :present(on_other_disk), contents: :same }
 }
 
 pub fn with_modes(source: Mode, copied: Mode, kind: FileKind = :file) -> Pair {

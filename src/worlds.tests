@@ -1,13 +1,14 @@
 // A whole disk as a plain value, for the tests that hold a report against the trees. The source is
 // s, its copy is c, and out has what links lead to outside them.
 import random { Rng }
+import ./mounts { Mounts }
 import ./trees
 
 pub const second = 1_000_000_000
 
 pub type Shape = file(Text) | folder | link(Text) | pipe
 
-// Names that have the same inode are one file, and have equal nodes.
+// Names that have the same inode are one file, or one folder mounted twice, and have equal nodes.
 pub data Node { shape: Shape, mode: Int, nanos: Int, inode: Int }
 
 // A folder comes before what's in it.
@@ -73,6 +74,11 @@ pub fn World.resolve(self, path: Str) -> Destination {
 }
 
 pub fn World.put_on_disk(self) {
+  @make_entries()
+  @set_times_and_modes()
+}
+
+pub fn World.make_entries(self) {
   var first_names = Map<Int, Text>()
   for path, node in @nodes {
     first_name = first_names.get_or_insert(node.inode, path)
@@ -84,12 +90,25 @@ pub fn World.put_on_disk(self) {
       :pipe => trees.make_pipe(path)
     }
   }
+}
 
+pub fn World.set_times_and_modes(self) {
   for path in @nodes.keys().reversed() {
     node = @node(path)
     trees.set_time(path, node.nanos / second, node.nanos % second)
     if node.shape is not :link(_) { trees.set_mode(path, node.mode) }
   }
+}
+
+// On the disk each name of a folder has a folder of its own. This gives those the same numbers.
+// It looks them up, so it comes before any mode locks them.
+pub fn World.mounts(self) -> Mounts {
+  var folders = Mounts {}
+  for path, node in @nodes {
+    if node.shape is :folder { folders.renumber(path, device: 101, inode: node.inode) }
+  }
+
+  folders
 }
 
 // There are several of everything that a cause can be about.
