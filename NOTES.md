@@ -15,8 +15,6 @@
 - **Should a span of time leave out a stray?** "Reset to between…" runs from the earliest new time
   to the latest, so one file that was touched years after the copy stretches it, and isn't a
   leftover.
-- **What if one folder is mounted in both trees?** It's compared with itself and matches, though
-  emptying the source would empty it in the copy too. Only two tops that are one folder are refused.
 
 ## Rules that must always hold
 1. A copy is called identical only if nothing that's compared differs.
@@ -26,6 +24,7 @@
 4. A cause is never blamed for a difference that it wouldn't have made.
 5. A cause is shown with the true number of entries that contradict it.
 6. Nothing is ever written to either tree.
+7. A copy is never called identical because a folder was compared with itself.
 
 ## Other rules
 - A difference is one aspect of one path, so a file with the wrong mode and time has two.
@@ -45,6 +44,9 @@
 - A folder that can't be both listed and searched counts as one unknown in every aspect, and nothing
   below it is reported from either tree. So does a folder in place of a link whose target can't be
   read, and an entry that can't be looked up at all.
+- A folder that has one device and inode number at the same path in both trees is counted that way
+  too, and isn't opened. Its one line is `PATH: is the same folder in both trees`. This doesn't apply
+  to what replaced a link or is below that, or to files that the trees share, as after `cp -al`.
 - An aspect with differences is "lost" if nothing was kept, "mostly preserved" if at least nine in
   ten were, and otherwise "partly preserved". One with only unknowns against it is "unknown".
 - A cause is shown only if it explains at least two differences, and more than contradict it. So a

@@ -13,7 +13,7 @@ each of those, explains what it can with a few blanket causes, and prints the di
 | 0 | Identical |
 | 1 | Different. Some entries may be unknown as well |
 | 2 | No verdict: an operand isn't a folder, both are the same folder, or the report was lost |
-| 3 | Unknown: no difference was found, but something couldn't be read |
+| 3 | Unknown: no difference was found, but something couldn't be read, or a subfolder is the same folder in both trees |
 
 ## An example
 
@@ -74,7 +74,8 @@ rules.
 ## What's proved, and what's tested
 ### Proved
 The walk records what each tree has at each path. These are proved of whatever it recorded:
-- The verdict is identical exactly when every entry was read on both sides and matches. It's
+- The verdict is identical exactly when every entry was read on both sides and matches, and no
+  folder has the same device and inode number as its copy, unless it's below a replaced link. It's
   different exactly when something is known to differ, and otherwise unknown.
 - The table's three counts are right for each aspect, and each grade follows from them.
 - In every aspect, each difference goes under exactly one cause or among the leftovers.
@@ -110,7 +111,7 @@ arithmetic and indexes that aren't proved are checked at run time.
   The proofs would allow a report with no causes, and only leftovers.
 - The printed text, and that a cause's sentence says what the proofs take it to mean.
 
-The main test makes damaged copies on a fake disk, with every two of 39 kinds of damage and with
+The main test makes damaged copies on a fake disk, with every two of 40 kinds of damage and with
 random mixes. The trees have hard links, pipes, live and dangling links, and unreadable entries. A
 model that imports none of the program checks each line of the report. It reads each cause's
 sentence, does what it says to the source, and compares that with the copy. These trees have short

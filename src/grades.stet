@@ -90,7 +90,11 @@ fn verdict_on(pair: Pair) -> Verdict {
 
   if Aspect.all.any(aspect => pair.differs(aspect)) { return :different }
   has_gap = Aspect.all.any(aspect => pair.outcome(aspect) is :unknown)
-  if has_gap or not pair.problems.is_empty() { :unknown } else { :identical }
+  if has_gap or pair.is_one_folder() or not pair.problems.is_empty() {
+    :unknown
+  } else {
+    :identical
+  }
 }
 
 pub fn verdict(pairs: [Pair]) -> Verdict {

@@ -159,11 +159,19 @@ pub fn Pair.side(self, tree: Tree) -> read Side {
 
 pub fn Pair.has_folder(self) -> Bool { @source.has_kind(:folder) or @copied.has_kind(:folder) }
 
+// Whether both trees have one folder here, as when it's mounted in each. It would match itself.
+// This isn't asked of what replaced a link, since a link may well lead into the copy.
+pub fn Pair.is_one_folder(self) -> Bool {
+  if @is_followed_link() or @is_behind_link { return false }
+  source = @source.of_kind(:folder) else return false
+  @copied is :present(copied) and source.id == copied.id
+}
+
 // Whether there may be entries below this path that were never seen.
 pub fn Pair.may_hide_entries(self) -> Bool {
   claim result == facts.is_unlisted(self)
 
-  if @source is :unreadable or @copied is :unreadable { return true }
+  if @source is :unreadable or @copied is :unreadable or @is_one_folder() { return true }
   @problems.any(problem => {
     side = @side(problem.tree)
 

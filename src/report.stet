@@ -117,6 +117,10 @@ fn add_causes(edit out: Text, pairs: [Pair], explanations: [Explanation], lists_
 }
 
 fn unknown_lines(pair: Pair) -> List<Text> {
+  if pair.is_one_folder() {
+    return ["{spelling.name(pair.path)}: is the same folder in both trees"]
+  }
+
   pair.problems.map(problem => {
     what = describe_side(pair.side(problem.tree))
     "{spelling.name(pair.path)}: can't read the {what} in the {problem.tree.title}: {problem.reason}"

@@ -134,6 +134,8 @@ fn Level.examine(self, name: Str, source_top: Path, edit memo: Memo) -> Pair {
 }
 
 fn Level.enter(self, edit pair: Pair, name: Str, source_top: Path) -> Level? {
+  if pair.is_one_folder() { return none }
+
   source = if pair.is_followed_link() {
     target = follow.path_through(source_top, pair.path)
     list_side(edit pair, :source, () => io.Folder.open_to_read(target))
@@ -201,9 +203,7 @@ pub fn walk(source_top: Path, copied_top: Path) -> List<Pair> {
   var top = Pair { path: ".", source: :absent, copied: :absent }
   top.source = look_up_top(edit top, :source, source_top)
   top.copied = look_up_top(edit top, :copied, copied_top)
-  if top.source is :present(source) and top.copied is :present(copied) and source.id == copied.id {
-    fail SameFolder {}
-  }
+  if top.is_one_folder() { fail SameFolder {} }
 
   source = list_side(edit top, :source, () => io.Folder.open_to_read(source_top))
   copied = list_side(edit top, :copied, () => io.Folder.open_to_read(copied_top))

@@ -243,3 +243,20 @@ test "more names for the same files take no more reads" (entries: List<(Original
   make_names("many", entries, 3)
   expect reads_to_walk("many/s", "many/c") == reads_to_walk("few/s", "few/c")
 }
+
+test "a file that the trees share is a good copy" {
+  make_twins()
+  make_file("s/d/both")
+  make_hard_link("c/d/both", "s/d/both")
+  level_times()
+  expect grades.verdict(walk("s", "c")) == :identical
+}
+
+test "a link that leads to the very folder that replaced it is compared like any other" {
+  make_file("c/l/d/a")
+  make_link("s/l", "../c/l")
+  level_times()
+  expect summary() == ["l kinds"]
+  expect walk("s", "c").map(pair => pair.path).join(" ") == ". l l/d l/d/a"
+  expect grades.tally(walk("s", "c"), :names).unknown == 0
+}
