@@ -1,4 +1,5 @@
 // Checks the printed report against a model, on generated trees.
+import io
 import sim
 import system { FakeDisk }
 import ./audit
@@ -234,4 +235,73 @@ test "a folder that's mounted in both trees is unknown, and nothing below it is 
     expect exit_code() == 1
     expect printed(true).ends_with("Leftovers (1)\n  a: contents differ\n{unknown}")
   }
+}
+
+// Each cause's sentence and counts, and then all that's left over or unknown.
+fn findings() -> List<Text> {
+  below_table = printed(true).split_text("\n\n").list()[2..].flat_map(part => part.lines())
+  below_table
+    .filter(line => not line.starts_with("      ") and not line.starts_with("Causes"))
+    .map(line => "{line.trim()}")
+}
+
+// Makes three files, a link to each, and some dangling links.
+fn make_linked_tree(top: Str, dangling: [Text]) {
+  for number in 1..=3 {
+    make_file("{top}/f{number}")
+    make_link("{top}/live{number}", "f{number}")
+  }
+
+  for name in dangling { make_link("{top}/{name}", "nowhere") }
+}
+
+// Makes such a tree, and the copy that `cp -RLp` would.
+fn make_followed_copy(dangling: [Text]) {
+  make_linked_tree("s", dangling)
+  for number in 1..=3 {
+    for name in ["f", "live"] { make_file("c/{name}{number}") }
+  }
+
+  level_times()
+}
+
+const dead_links: List<Text> = ["dead1", "dead2", "dead3", "dead4"]
+const dead_scripts: List<Text> = ["a.js", "b.js"]
+
+test "a copy that follows links leaves out the dangling ones, whatever they're called" {
+  dangling = each(dead_links, dead_scripts)
+  make_followed_copy(dangling)
+  expect exit_code() == 1
+  expect findings() == [
+    "Every dangling link was left out",
+    "explains {dangling.size} differences, contradicted by 0 entries",
+    "Every link that doesn't dangle was replaced by its target",
+    "explains 3 differences, contradicted by 0 entries",
+  ]
+}
+
+test "with no dangling links, every link was replaced" {
+  make_followed_copy([])
+  expect findings() == [
+    "Every link was replaced by its target",
+    "explains 3 differences, contradicted by 0 entries",
+  ]
+}
+
+test "a link into a locked folder isn't unknown, and doesn't count as dangling" {
+  make_file("locked/a")
+  for top in ["s", "c"] {
+    make_linked_tree(top, dead_links)
+    make_link("{top}/barred", "../locked/a")
+  }
+
+  level_times()
+  set_mode("locked", 0)
+  expect exit_code() == 0 and findings() == []
+
+  for number in 1..=3 { io.remove("c/dead{number}") }
+  set_time("c", 0)
+  expect findings()
+    == ["Every dangling link was left out", "explains 3 differences, contradicted by 1 entry"]
+  expect Aspect.all.all(aspect => grades.tally(walk("s", "c"), aspect).unknown == 0)
 }
