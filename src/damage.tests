@@ -6,6 +6,7 @@ import ./worlds { Node, Shape, World, second }
 // sentence have no blanket cause, and are done to just a few entries.
 pub table Damage | sentence: Str {
   skip_links     | "link was left out"
+  skip_dangling  | "dangling link was left out"
   skip_pipes     | "pipe was left out"
   skip_logs      | "entry whose name matches *.log was left out"
   skip_backups   | "entry whose name matches *~ was left out"
@@ -14,7 +15,7 @@ pub table Damage | sentence: Str {
   skip_caches    | "entry named cache was left out"
   skip_empty     | "empty folder was left out"
   litter         | "entry whose name matches ._* was added"
-  follow_links   | "link was replaced by its target"
+  follow_links   | "link that doesn't dangle was replaced by its target"
   links_as_text  | "link was replaced by a file that holds its target's name"
   empty_files    | "file was emptied"
   cut_files      | "file of over 3 bytes was cut off there"
@@ -67,6 +68,7 @@ fn Copier.skips(edit self, from: Str, to: Str) -> Bool {
   shape = @world.node(from).shape
   @does(:lose)
     or (shape is :link(_) and @does(:skip_links))
+    or (@world.resolve(from) is :nowhere and @does(:skip_dangling))
     or (shape is :pipe and @does(:skip_pipes))
     or (name.ends_with(".log") and @does(:skip_logs))
     or (name.ends_with("~") and @does(:skip_backups))

@@ -13,6 +13,7 @@ pub data Spot {
   // These two are about a link that the copy replaced, and are none if that couldn't be found out.
   is_target: Bool? = none,
   holds_name: Bool? = none,
+  dangles: Bool? = none,  // of the source's link, if that can be told
   unreadable: List<Text> = [],  // such as "file in the copy"
   is_one_folder: Bool = false,
   hides_entries: Bool = false,
@@ -84,6 +85,11 @@ fn visit(edit found: List<Spot>, world: World, take spot: Spot, take place: Plac
   (spot.source, spot.copied) = (look(world, place.source), look(world, place.copied))
   if spot.source.kind() == "folder" and spot.source == spot.copied and not spot.is_behind_link {
     return found.push(Spot { ..spot, is_one_folder: true, hides_entries: true })
+  }
+
+  if spot.source.kind() == "link" {
+    destination = world.resolve(place.source else "")
+    if destination is not :denied { spot.dangles = destination is :nowhere }
   }
 
   if spot.source.kind() == "link" and spot.copied is :shown(_) and spot.copied.kind() != "link" {

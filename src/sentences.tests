@@ -80,6 +80,8 @@ fn read_names(subject: Str, spot: Spot, is_missing: Bool) -> Reading {
     name.starts_with(".") and spot.path == name
   } else if subject == "empty folder" {
     spot.is_empty_folder
+  } else if subject == "dangling link" {
+    spot.dangles == true
   } else {
     expect ["file", "folder", "link", "pipe"].has(subject)
     subject == if spot.is_target == true { "link" } else { had.kind() }
@@ -182,6 +184,11 @@ pub fn read(sentence: Str, spot: Spot, all: [Spot]) -> Reading {
   if sentence == "Every name that shared a file was given a file of its own" {
     (before, after) = spot.twins(all)
     return reading("shared files", not before.is_empty(), after.is_empty())
+  }
+
+  if sentence == "Every link that doesn't dangle was replaced by its target" {
+    if spot.dangles != false { return reading("kinds", false, false) }
+    return read_kinds("was replaced by its target", spot)
   }
 
   (subject, some(predicate)) =
