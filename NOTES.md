@@ -9,9 +9,6 @@
 - **Should a missing file contradict "every file was emptied"?** Causes of contents, modes, times,
   link targets and sharing are taken to be about the copies that exist, so it doesn't. If it did, a
   copy that's half missing would lose all of those causes.
-- **Should dangling links be a cause?** `cp -RL` leaves them out. They're now leftovers, or go under
-  whatever else they have in common, such as `*.js`. Telling which links dangle would mean following
-  every link in the source.
 - **Should a span of time leave out a stray?** "Reset to between…" runs from the earliest new time
   to the latest, so one file that was touched years after the copy stretches it, and isn't a
   leftover.
@@ -25,6 +22,8 @@
 5. A cause is shown with the true number of entries that contradict it.
 6. Nothing is ever written to either tree.
 7. A copy is never called identical because a folder was compared with itself.
+8. A faithful copy is identical wherever its links lead. Asking whether a link dangles never adds an
+   unknown, or changes the table or the verdict.
 
 ## Other rules
 - A difference is one aspect of one path, so a file with the wrong mode and time has two.
@@ -54,6 +53,12 @@
 - An entry contradicts a cause if the cause's sentence is false of it, and that aspect of it could
   be compared. So a missing or unreadable file contradicts no cause of contents. But a link that was
   left out does contradict "every link was replaced".
+- A link dangles if, followed in the source, it leads to a name that doesn't exist, even one below a
+  file. Where that can't be told, as with denied access, a loop or a link that has changed during
+  the run, it counts neither for nor against the two causes that speak of dangling.
+- "Every dangling link was left out" wins a tie with any pattern of names, and loses one with "Every
+  link was left out". "Every link that doesn't dangle was replaced by its target" is shown in place
+  of "Every link was replaced…" only when fewer links contradict it.
 - "Was left out" is about the source's entries, and "was added" about the copy's. The top folder
   counts for neither, and what came or went with its folder counts for no other cause.
 - A cause of contents, times or link targets says just what the copy has, so an entry that was

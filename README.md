@@ -51,8 +51,8 @@ prints
 
 | Aspect | Causes |
 |-|-|
-| names | Entries were left out by kind, name or extension, or for being hidden or an empty folder. Litter such as `._*` was added. Entries came or went with their folder |
-| kinds | Links were replaced by their targets, or by files that hold the target's name |
+| names | Entries were left out by kind, name or extension, or for being hidden, an empty folder or a dangling link. Litter such as `._*` was added. Entries came or went with their folder |
+| kinds | Links, or just those that don't dangle, were replaced by their targets. Links were replaced by files that hold the target's name |
 | contents | Files were emptied or cut off at one size. Line endings were converted |
 | modes | Bits were stripped or added. One mode was forced |
 | times | Times were rounded, shifted, or reset to one time or to the time of copying |
@@ -65,9 +65,11 @@ rules.
 ## What to expect
 - It reads every byte of both trees, which may update access times. A file with many names isn't
   read again for each. To tell whether a link was replaced by its target, it reads that target, even
-  outside SOURCE. It follows no other link below the two tops.
+  outside SOURCE. If a link was left out or replaced by its target, it also looks up where the
+  source's other links lead, to tell which dangle. It follows no other link below the two tops.
 - A tree can be of any depth, but two things are then unknown: what replaced a link whose path is
-  over about 4,000 bytes, and what's below more levels that branch than half of `ulimit -Hn`.
+  over about 4,000 bytes, and what's below more levels that branch than half of `ulimit -Hn`. Nor can it
+  tell whether a link with so long a path dangles.
 - A million empty files on each side took 15 s and 450 MB. Memory doesn't grow with a file's size.
 - It takes no snapshot, so it misses a change to an entry that it has already read.
 
@@ -84,6 +86,8 @@ The walk records what each tree has at each path. These are proved of whatever i
   each cause means. A missing entry counts only toward causes of names and kinds.
 - A link that was kept or left out counts against "every link was replaced…", unless it went with
   its folder.
+- "Every dangling link was left out" takes only links that were found to dangle. One for which that
+  couldn't be told counts neither for nor against the two causes that speak of dangling.
 - A cause that only strips bits never takes a gained permission. One that only rounds times never
   takes a time that's out by a whole unit. A time that was kept counts against "every entry had its
   time reset to between…". No cause of contents takes a file that was found to be neither cut off
@@ -95,6 +99,8 @@ And of the steps around those:
   of the source.
 - Among the names that count toward sharing, one is found to differ exactly when the trees disagree
   on which others share its file.
+- The step that asks which links dangle records nothing else, so it changes neither the unknowns,
+  the table nor the verdict.
 - Unless the arguments are refused or ask for help, the exit code is the verdict on what the walk
   recorded, given only after the report was written. It's 2 only if the walk or that write failed.
 
@@ -105,13 +111,13 @@ arithmetic and indexes that aren't proved are checked at run time.
 - The walk: that it visits every path, records it faithfully, and reports all that's unreadable.
 - That files that can be read do get an answer, and that it's reused only for other names of the
   same two files.
-- Whether a link was replaced by its target, whether line endings were converted, and which names
-  count toward sharing.
-- Which entries a cause is about, such as those that match `*.log`, and guessing the causes.
-  The proofs would allow a report with no causes, and only leftovers.
+- Whether a link dangles or was replaced by its target, whether line endings were converted, and
+  which names count toward sharing.
+- Which entries a cause is about, such as those that match `*.log`, and guessing and ranking the
+  causes. The proofs would allow a report with no causes, and only leftovers.
 - The printed text, and that a cause's sentence says what the proofs take it to mean.
 
-The main test makes damaged copies on a fake disk, with every two of 40 kinds of damage and with
+The main test makes damaged copies on a fake disk, with every two of 41 kinds of damage and with
 random mixes. The trees have hard links, pipes, live and dangling links, and unreadable entries. A
 model that imports none of the program checks each line of the report. It reads each cause's
 sentence, does what it says to the source, and compares that with the copy. These trees have short

@@ -28,6 +28,8 @@ pub type Scope =
   | everything
   | of_kind(FileKind)     // a link that was replaced by its target counts as that target
   | originally(FileKind)  // and here it counts as a link
+  | dangling_link
+  | live_link
   | empty_folder
   | named(Text)
   | starting_with(Text)
@@ -56,6 +58,8 @@ pub fn Scope.covers(self, pair: Pair) -> Bool {
     :of_kind(kind) => pair.source.has_kind(kind)
     :originally(kind) if pair.is_followed_link() => kind is :link
     :originally(kind) => pair.source.has_kind(kind)
+    :dangling_link => pair.dangles == true
+    :live_link => pair.dangles == false
     :empty_folder => pair.is_empty_in_source and not pair.is_followed_link()
     :named(name) => pair.name() == name
     :starting_with(prefix) => pair.name().starts_with(prefix)
@@ -184,4 +188,16 @@ pub proof fn every_link_is_counted(effect: Effect, pair: Pair) {
 
   require if pair.copied.has_kind(:link) { pair.replacement == Replacement {} }
   claim Cause { effect }.explains(pair) or Cause { effect }.is_contradicted_by(pair)
+}
+
+// A lost link that led somewhere, or may have, is never passed off as a dangling one.
+pub proof fn only_dangling_links_are_excused(pair: Pair) {
+  require Cause { effect: :left_out, scope: :dangling_link }.explains(pair)
+  claim pair.dangles == true and pair.copied is :absent
+}
+
+// If it can't be told whether a link dangles, it counts neither for nor against a cause that asks.
+pub proof fn untold_link_counts_neither_way(cause: Cause, pair: Pair) {
+  require cause.scope is :dangling_link | :live_link and pair.dangles is none
+  claim not cause.explains(pair) and not cause.is_contradicted_by(pair)
 }

@@ -1,6 +1,6 @@
-// Finds out whether what the copy has in place of a link is that link's target. This is the only
-// module that follows a link, and the target may be outside the source, as it was for the copying
-// tool.
+// Finds out whether what the copy has in place of a link is that link's target, and which links
+// dangle. This is the only module that follows a link, and the target may be outside the source, as
+// it was for the copying tool.
 import file_details
 import io
 import system
@@ -79,5 +79,28 @@ pub fn check_target(edit pair: Pair, source_top: Path, substitute: Substitute, e
     pair.source = :present(target)
   } else {
     pair.replacement.is_target = false
+  }
+}
+
+fn is_lost_or_followed(pair: Pair) -> Bool {
+  pair.is_followed_link()
+    or (pair.source.has_kind(:link) and pair.copied is :absent and not pair.is_in_lone_folder)
+}
+
+// Fills in `dangles`, which only causes use, so a failure here is no Problem.
+pub fn find_dangling(edit pairs: List<Pair>, source_top: Path) {
+  claim pairs.size == (old pairs).size
+  claim every at, pair in pairs { pair == Pair { ..(old pairs)[at], dangles: pair.dangles } }
+
+  // A link may lead to a mount that hangs, so none is followed unless a cause could come of it.
+  if not pairs.any(pair => is_lost_or_followed(pair)) { return }
+
+  for edit pair in pairs {
+    if pair.is_followed_link() {
+      pair.dangles = false
+    } else if pair.source.of_kind(:link) is some(link) and not pair.is_in_lone_folder {
+      path = path_through(source_top, pair.path)
+      pair.dangles = entries.is_dangling(path, link) catch _ { continue }
+    }
   }
 }

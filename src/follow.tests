@@ -139,3 +139,28 @@ test "what a link and its folder are called makes no difference" {
   expect followed.explains(at(path)) and at("{path}{inner}").contents is :same
   expect walk("s", "c").all(pair => pair.problems.is_empty())
 }
+
+test "a link dangles if it leads to a name that doesn't exist" {
+  (target, dangles): (Str, Bool?) = each(
+    ("nowhere", true),
+    ("lost", true),
+    ("a/below", true),
+    ("a", false),
+    ("../locked", false),
+    ("l", none),
+    ("../locked/nowhere", none),
+  )
+
+  make_file("s/a")
+  for path in ["c", "locked"] { make_folder(path) }
+  make_link("s/lost", "nowhere")
+  make_link("s/l", target)
+  set_mode("locked", 0)
+  expect at("l").dangles == dangles and at("l").problems == []
+}
+
+test "no link is followed if the copy kept them all" {
+  for top in ["s", "c"] { make_link("{top}/l", "nowhere") }
+  expect at("l").dangles is none
+  expect FileInfo.stat(follow: true) never called
+}

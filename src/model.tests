@@ -13,7 +13,7 @@ pub data Spot {
   // These two are about a link that the copy replaced, and are none if that couldn't be found out.
   is_target: Bool? = none,
   holds_name: Bool? = none,
-  dangles: Bool? = none,  // of the source's link, if that can be told
+  dangles: Bool? = none,        // of the source's link, if that can be told
   unreadable: List<Text> = [],  // such as "file in the copy"
   is_one_folder: Bool = false,
   hides_entries: Bool = false,

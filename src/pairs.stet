@@ -58,6 +58,7 @@ pub data Pair {
   source_endings: LineEndings = LineEndings {},
   sharing: Sharing = Sharing {},
   replacement: Replacement = Replacement {},
+  dangles: Bool? = none,             // of the source's link, if that was asked and could be told
   is_empty_in_source: Bool = false,  // of a folder
   is_in_lone_folder: Bool = false,   // only one tree has the folder that it's in
   is_behind_link: Bool = false,      // it's below a link that was replaced by its target

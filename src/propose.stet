@@ -26,10 +26,31 @@ fn effects_on_contents(pairs: [Pair]) -> List<Effect> {
   commonest(cuts) + [:lf_to_crlf, :crlf_to_lf]
 }
 
+// Dangling links come before the patterns of names, so that they win a tie with those. They lose a
+// tie with all links.
+fn causes_of_names(pairs: [Pair]) -> List<Cause> {
+  common = guess_names.guesses(pairs)
+  dangling = Cause { effect: :left_out, scope: :dangling_link }
+  if not pairs.any(pair => dangling.explains(pair)) { return common }
+  links = Cause { effect: :left_out, scope: :originally(:link) }
+  if score(links, pairs) == score(dangling, pairs) {
+    [links, dangling] + common
+  } else {
+    [dangling] + common
+  }
+}
+
+// The last explains just what the first does, so it only wins if fewer links contradict it.
+const causes_of_kinds: List<Cause> = [
+  Cause { effect: :link_followed },
+  Cause { effect: :link_stored_as_text },
+  Cause { effect: :link_followed, scope: :live_link },
+]
+
 fn guesses(pairs: [Pair], aspect: Aspect) -> List<Cause> {
   match aspect {
-    :names => guess_names.guesses(pairs)
-    :kinds => [Cause { effect: :link_followed }, Cause { effect: :link_stored_as_text }]
+    :names => causes_of_names(pairs)
+    :kinds => causes_of_kinds
     :contents => effects_on_contents(pairs).map(effect => Cause { effect })
     :modes => in_each_scope(scope => guess_modes.effects(pairs, scope))
     :times => in_each_scope(scope => guess_times.effects(pairs, scope))

@@ -212,6 +212,7 @@ pub fn walk(source_top: Path, copied_top: Path) -> List<Pair> {
   var state = Walk { source_top, pairs: [top], memo: Memo.new() }
   state.visit(level)
   state.finish()
+  follow.find_dangling(edit state.pairs, source_top)
   sharing.compare(edit state.pairs)
   state.pairs
 }

@@ -175,6 +175,16 @@ test "whichever call fails on a damaged copy, no difference is invented" {
   damaged(1, [:follow_links, :to_crlf, :skip_caches]).put_on_disk()
   truth = walk("s", "c")
   true_differences = differences_in(truth)
+
+  // A call that only asks whether a link dangles loses that one answer, and is no problem.
+  var with_one_link_untold = List<List<Pair>>()
+  for at, pair in truth {
+    if pair.dangles is none { continue }
+    var untold = copy truth
+    untold[at].dangles = none
+    with_one_link_untold.push(untold)
+  }
+
   for calls_before in 0..10_000 {
     Fs.failing_calls = [calls_before]
     pairs = walk("s", "c")
@@ -184,7 +194,8 @@ test "whichever call fails on a damaged copy, no difference is invented" {
     }
 
     // If std can't check a file's kind beforehand, it opens it anyway, and then nothing is missed.
-    expect pairs.sum(pair => pair.problems.size) == if pairs == truth { 0 } else { 1 }
+    is_whole = pairs == truth or with_one_link_untold.has(pairs)
+    expect pairs.sum(pair => pair.problems.size) == if is_whole { 0 } else { 1 }
     expect true_differences.has_all(differences_in(pairs))
   }
 

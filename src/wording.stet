@@ -53,6 +53,8 @@ fn subject(cause: Cause) -> Text {
   match cause.scope {
     :everything => noun(cause.effect)
     :of_kind(kind) | :originally(kind) => spelling.kind(kind)
+    :dangling_link => "dangling link"
+    :live_link => "link that doesn't dangle"
     :empty_folder => "empty folder"
     :named(name) => "entry named {spelling.name(name)}"
     :starting_with(prefix) => "entry whose name matches {spelling.name("{prefix}*")}"

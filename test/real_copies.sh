@@ -84,6 +84,20 @@ cp -RL etc etc-copy
 check 1 etc etc-copy
 has 'version: link became a file that matches its target'
 
+# cp complains of each dangling link, and leaves it out.
+mkdir links
+for n in 1 2 3; do echo $n > links/f$n; ln -s f$n links/live$n; done
+for name in a.js b.js "$odd_name.js"; do ln -s nowhere "links/$name"; done
+ln -s f1/below links/c.js
+cp -RLp links no-links 2> /dev/null || true
+check 1 links no-links
+has 'Causes (2)'
+has 'Every dangling link was left out'
+has 'explains 4 differences, contradicted by 0 entries'
+has "Every link that doesn't dangle was replaced by its target"
+has 'explains 3 differences, contradicted by 0 entries'
+lacks Leftovers
+
 ln -s source alias
 check 2 source alias
 has 'the same folder'

@@ -115,6 +115,24 @@ Unknown (1)
 END
 done
 
+# Whether l dangles can't be told, so it's neither unknown nor a contradiction.
+twins dangling
+for n in 1 2 3 4; do ln -s nowhere s/dead$n; done
+cp -a s/dead* c
+touch -r s c
+chmod 0 outside
+check 0 s c < /dev/null
+rm c/dead[123]
+touch -r s c
+check 1 s c <<END
+Causes (1)
+  Every dangling link was left out
+    explains 3 differences, contradicted by 1 entry
+      dead1: link is missing from the copy
+      dead2: link is missing from the copy
+      dead3: link is missing from the copy
+END
+
 twins top
 chmod 0 c
 check 1 s c <<END
