@@ -9,9 +9,6 @@
 - **Should a missing file contradict "every file was emptied"?** Causes of contents, modes, times,
   link targets and sharing are taken to be about the copies that exist, so it doesn't. If it did, a
   copy that's half missing would lose all of those causes.
-- **Should a span of time leave out a stray?** "Reset to between…" runs from the earliest new time
-  to the latest, so one file that was touched years after the copy stretches it, and isn't a
-  leftover.
 
 ## Rules that must always hold
 1. A copy is called identical only if nothing that's compared differs.
@@ -67,6 +64,11 @@
   rounds up.
 - A link that was replaced by its target counts as a link for causes of names and kinds, and as that
   target for the rest.
+- A span of time starts from the times that moved later, to no earlier than nine in ten of those
+  entries' old times. All the new times in that range are split into groups wherever two neighbours
+  are more than 24 hours apart. A group is large if it has at least two entries, and a tenth of them
+  all. The span runs from the first large group to the last, or over the whole range if none is
+  large. An entry outside the span contradicts it.
 - A time that was kept contradicts a reset to a span of time, even if it lies in that span.
 - If two causes explain a difference, the one with the most support, less contradictions, takes it.
   But a rounding, or a shift of up to 26 hours, comes before any other cause of times.

@@ -71,6 +71,12 @@ rules.
   over about 4,000 bytes, and what's below more levels that branch than half of `ulimit -Hn`. Nor can it
   tell whether a link with so long a path dangles.
 - A million empty files on each side took 15 s and 450 MB. Memory doesn't grow with a file's size.
+- It can't know when the copy ran. "Reset to between…" splits the new times wherever they're more
+  than 24 hours apart, and runs from the first large group to the last. A large group has at least
+  two entries, and a tenth of them all. So a stray is still hidden if it's within a day of a large
+  group, lies between two, or has enough company to be one, and so are all strays if no group is
+  large. A span for only files, folders or links is judged by just their times. A real pass that
+  was small, and over a day before or after the rest, is taken for strays.
 - It takes no snapshot, so it misses a change to an entry that it has already read.
 
 ## What's proved, and what's tested
@@ -115,6 +121,7 @@ arithmetic and indexes that aren't proved are checked at run time.
   which names count toward sharing.
 - Which entries a cause is about, such as those that match `*.log`, and guessing and ranking the
   causes. The proofs would allow a report with no causes, and only leftovers.
+- Where a span of time starts and ends.
 - The printed text, and that a cause's sentence says what the proofs take it to mean.
 
 The main test makes damaged copies on a fake disk, with every two of 41 kinds of damage and with

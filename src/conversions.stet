@@ -19,7 +19,9 @@ pub type Rounding = down | up | nearest
 pub data Conversion { unit: Unit = :nanosecond, rounding: Rounding = :down, shift_seconds: Int = 0 }
 
 // A disk can hold times whose nanoseconds overflow an Int.
-fn nanos_of(time: FileTime) -> i128 { i128(time.seconds) * 1_000_000_000 + time.subsecond_nanos }
+pub fn nanos_of(time: FileTime) -> i128 {
+  i128(time.seconds) * 1_000_000_000 + time.subsecond_nanos
+}
 
 fn round(time: FileTime, unit: Unit, rounding: Rounding) -> i128 {
   nudge = match rounding {

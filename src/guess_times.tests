@@ -1,3 +1,4 @@
+import ./pairs { Entry }
 import ./samples { entry }
 
 const second = 1_000_000_000
@@ -73,4 +74,11 @@ test "two entries in twenty are a pass of the copy, and two in twenty-one are st
   ])
 
   expect guessed_span(times) == span(times[0].1, times[last_in_span].1)
+}
+
+test "the furthest time that a disk can hold is a stray like any other" {
+  stray =
+    samples.pair(copied: Entry { ..entry(), modified: FileTime.from_seconds(Int.max_value()) })
+  pairs = [stray, samples.with_times(0, 1000), samples.with_times(0, 2000)]
+  expect effects(pairs, :everything)[0] == span(second, 2 * second)
 }
