@@ -364,7 +364,8 @@ test "replaced links get the narrower cause only if fewer contradict it" (others
   replaced = Item { original: :live_link, fate: :now_file, is_script: false }
   items = others + [replaced, replaced]
   support = items.count(item => item.original is :live_link and item.fate is :now_file)
-  against_all = items.count(item => item.original is not :file) - support
+  unknown = items.count(item => item.original is :looping_link and item.fate is :now_file)
+  against_all = items.count(item => item.original is not :file) - support - unknown
   against_live = items.count(item => item.original is :live_link) - support
 
   subject = if against_live < against_all { "link that doesn't dangle" } else { "link" }
