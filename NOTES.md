@@ -1,14 +1,11 @@
 # Notes
 
 ## Open questions
-- **Should owners count?** The spec lists contents, modes, times, link targets and shared files, so
-  owners, extended attributes and ACLs aren't compared, and a copy that lost them can be
-  "identical". Every report says so.
-- **Which times?** Only modification times. Reading a file changes its access time, and no copy can
-  keep a change time.
-- **Should a missing file contradict "every file was emptied"?** Causes of contents, modes, times,
-  link targets and sharing are taken to be about the copies that exist, so it doesn't. If it did, a
-  copy that's half missing would lose all of those causes.
+- **Should a span for one kind of entry need a large group?** After `cp -r` of nine files and two
+  subfolders, date those subfolders 2021 and 2099. No group of the three folders' times is large, so
+  they go under "Every folder had its time reset to between 2021… and 2099…", contradicted by 0.
+- **What if one file is mounted in both trees?** It has the same numbers on both sides, as after
+  `cp -al`, and so it matches.
 
 ## Rules that must always hold
 1. A copy is called identical only if nothing that's compared differs.
@@ -23,6 +20,8 @@
    unknown, or changes the table or the verdict.
 
 ## Other rules
+- Owners, extended attributes and ACLs aren't compared, so a copy that lost them can be "identical".
+  Every report says so.
 - A difference is one aspect of one path, so a file with the wrong mode and time has two.
 - A missing name or a changed kind is that path's only difference. But a link that was replaced by
   its target also has that target's mode, time and entries compared with the copy's.
@@ -32,8 +31,8 @@
 - A folder counts as a link's target if the two share a name, or both are empty.
 - The two top folders are compared too, as ".". Either may be named through a link. Mounts below
   them are entered.
-- Times are compared to the nanosecond. A link's mode isn't compared. A device's contents are its
-  numbers, and pipes, sockets and devices are never read.
+- Only modification times are compared, to the nanosecond. A link's mode isn't compared. A device's
+  contents are its numbers, and pipes, sockets and devices are never read.
 - Sharing is compared among the names that are in both trees with the same kind. Hard links from
   outside a tree don't count, and nor do names below a link that was replaced by its target.
 - An entry that changes or vanishes while it's being read is unknown.
@@ -48,8 +47,9 @@
 - A cause is shown only if it explains at least two differences, and more than contradict it. So a
   change to a minority of the tree, such as one subfolder's modes, stays among the leftovers.
 - An entry contradicts a cause if the cause's sentence is false of it, and that aspect of it could
-  be compared. So a missing or unreadable file contradicts no cause of contents. But a link that was
-  left out does contradict "every link was replaced".
+  be compared. So an unreadable file contradicts no cause of contents, and a missing one no cause of
+  contents, modes, times, link targets or sharing. But a link that was left out does contradict
+  "every link was replaced".
 - A link dangles if, followed in the source, it leads to a name that doesn't exist, even one below a
   file. Where that can't be told, as with denied access, a loop or a link that has changed during
   the run, it counts neither for nor against the two causes that speak of dangling.
@@ -64,11 +64,10 @@
   rounds up.
 - A link that was replaced by its target counts as a link for causes of names and kinds, and as that
   target for the rest.
-- A span of time starts from the times that moved later, to no earlier than nine in ten of those
-  entries' old times. All the new times in that range are split into groups wherever two neighbours
-  are more than 24 hours apart. A group is large if it has at least two entries, and a tenth of them
-  all. The span runs from the first large group to the last, or over the whole range if none is
-  large. An entry outside the span contradicts it.
+- A span of time is looked for among the entries whose times moved later, from their first new time
+  that's no earlier than nine in ten of their old ones, to their last. Every new time in that range
+  counts toward the groups that README.md describes. If no group is large, the span is the whole
+  range. An entry outside the span contradicts it.
 - A time that was kept contradicts a reset to a span of time, even if it lies in that span.
 - If two causes explain a difference, the one with the most support, less contradictions, takes it.
   But a rounding, or a shift of up to 26 hours, comes before any other cause of times.

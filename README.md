@@ -129,7 +129,8 @@ random mixes. The trees have hard links, pipes, live and dangling links, and unr
 model that imports none of the program checks each line of the report. It reads each cause's
 sentence, does what it says to the source, and compares that with the copy. These trees have short
 files and plain names, and no devices or sockets. Links are also tried under a few hundred odd
-names. Long files, devices and sockets have just a few examples each.
+names. Long files, devices and sockets have just a few examples each. Mounts are only simulated, by
+giving the fake disk's entries other device and inode numbers.
 
 Other tests fail each disk call of a walk in turn. On a real disk, the built program grades copies
 made by `cp` and `tar`, very wide and deep trees, and trees where the kernel denies it access. If
