@@ -23,6 +23,9 @@ table Count | entries: Int {
 // Entries that got their new times a second apart. Some had been dated in the future.
 type Batch { pause: Pause, count: Count, was_in_future: Bool = false }
 
+// The model below is slow, and an Int holds under 300 years of nanoseconds.
+type Batches = List<Batch> where it.size <= 30
+
 // The old and the new time of each entry.
 fn times_of(batches: [Batch]) -> List<(Int, Int)> {
   var times = List<(Int, Int)>(), now = day
@@ -53,7 +56,7 @@ fn company(start: Int, times: [Int]) -> Int {
   times.count(time => first <= time <= last)
 }
 
-test "a span reaches just as far as the times that have enough company" (batches: List<Batch>) {
+test "a span reaches just as far as the times that have enough company" (batches: Batches) {
   times = times_of(batches)
   later = times.filter(((before, after)) => before < after).map(((_, after)) => after)
   if later.is_empty() { return }
