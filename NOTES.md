@@ -40,15 +40,15 @@
   below it is reported from either tree. So does a folder in place of a link whose target can't be
   read, and an entry that can't be looked up at all.
 - A folder that has one device and inode number at the same path in both trees is counted that way
-  too, and isn't opened. Its one line is `PATH: is the same folder in both trees`. This doesn't apply
-  to what replaced a link or is below that, or to files that the trees share, as after `cp -al`.
+  too, and isn't opened. Its one line is `PATH: is the same folder in both trees`. This doesn't
+  apply to what replaced a link or is below that, or to files that the trees share (`cp -al`).
 - An aspect with differences is "lost" if nothing was kept, "mostly preserved" if at least nine in
   ten were, and otherwise "partly preserved". One with only unknowns against it is "unknown".
 - A cause is shown only if it explains at least two differences, and more than contradict it. So a
   change to a minority of the tree, such as one subfolder's modes, stays among the leftovers.
 - An entry contradicts a cause if the cause's sentence is false of it, and that aspect of it could
-  be compared. So an unreadable file contradicts no cause of contents, and a missing one no cause of
-  contents, modes, times, link targets or sharing. But a link that was left out does contradict
+  be compared. So an unreadable file contradicts no cause of contents, and a missing one no cause
+  of contents, modes, times, link targets or sharing. But a link that was left out does contradict
   "every link was replaced".
 - A link dangles if, followed in the source, it leads to a name that doesn't exist, even one below a
   file. Where that can't be told, as with denied access, a loop or a link that has changed during

@@ -68,8 +68,8 @@ rules.
   outside SOURCE. If a link was left out or replaced by its target, it also looks up where the
   source's other links lead, to tell which dangle. It follows no other link below the two tops.
 - A tree can be of any depth, but two things are then unknown: what replaced a link whose path is
-  over about 4,000 bytes, and what's below more levels that branch than half of `ulimit -Hn`. Nor can it
-  tell whether a link with so long a path dangles.
+  over about 4,000 bytes, and what's below more levels that branch than half of `ulimit -Hn`. Nor
+  can it tell whether a link with so long a path dangles.
 - A million empty files on each side took 15 s and 450 MB. Memory doesn't grow with a file's size.
 - It can't know when the copy ran. "Reset to between…" splits the new times wherever they're more
   than 24 hours apart, and runs from the first large group to the last. A large group has at least
@@ -83,8 +83,8 @@ rules.
 ### Proved
 The walk records what each tree has at each path. These are proved of whatever it recorded:
 - The verdict is identical exactly when every entry was read on both sides and matches, and no
-  folder has the same device and inode number as its copy, unless it's below a replaced link. It's
-  different exactly when something is known to differ, and otherwise unknown.
+  folder has the same device and inode number as its copy, apart from what replaced a link.
+  It's different exactly when something is known to differ, and otherwise unknown.
 - The table's three counts are right for each aspect, and each grade follows from them.
 - In every aspect, each difference goes under exactly one cause or among the leftovers.
 - A cause takes only differences that it would have made, and its count of contradictions is the
