@@ -1,11 +1,8 @@
 # Notes
 
 ## Open questions
-- **Should a span for one kind of entry need a large group?** After `cp -r` of nine files and two
-  subfolders, date those subfolders 2021 and 2099. No group of the three folders' times is large, so
-  they go under "Every folder had its time reset to between 2021… and 2099…", contradicted by 0.
-- **What if one file is mounted in both trees?** It has the same numbers on both sides, as after
-  `cp -al`, and so it matches.
+- **Should a set-user-ID file be singled out when its owner isn't what changed?** One that gained the
+  bit, or that's only in the copy, can go under a cause of modes or names like any other file.
 
 ## Rules that must always hold
 1. A copy is called identical only if nothing that's compared differs.
@@ -18,13 +15,21 @@
 7. A copy is never called identical because a folder was compared with itself.
 8. A faithful copy is identical wherever its links lead. Asking whether a link dangles never adds an
    unknown, or changes the table or the verdict.
+9. A copy in which any entry's owner or group changed is never called identical.
+10. A set-user-ID file with a new owner, or a set-group-ID file with a new group, is never hidden
+    under a cause.
 
 ## Other rules
-- Owners, extended attributes and ACLs aren't compared, so a copy that lost them can be "identical".
-  Every report says so.
+- Extended attributes and ACLs aren't compared, so a copy that lost them can be "identical". Every
+  report says so.
+- Owners and groups are two aspects. They're compared and printed as plain numbers, and names are
+  never looked up. They're compared, or unknown, wherever a time is, so a link's own owner counts.
+- If a regular file's owner changed and its copy is set-user-ID, that difference is a leftover, and
+  says so. The file contradicts a cause of owners that's false of it, and otherwise counts neither
+  way. The same goes for its group and set-group-ID. The source's mode plays no part.
 - A difference is one aspect of one path, so a file with the wrong mode and time has two.
 - A missing name or a changed kind is that path's only difference. But a link that was replaced by
-  its target also has that target's mode, time and entries compared with the copy's.
+  its target also has that target's mode, owner, group, time and entries compared with the copy's.
 - A file that matches a link's target, and also holds that target's name, supports both causes.
   Whatever replaced a link is compared with its target, so a target that can't be reached or read,
   or a loop of links, is unknown.
@@ -48,8 +53,9 @@
   change to a minority of the tree, such as one subfolder's modes, stays among the leftovers.
 - An entry contradicts a cause if the cause's sentence is false of it, and that aspect of it could
   be compared. So an unreadable file contradicts no cause of contents, and a missing one no cause
-  of contents, modes, times, link targets or sharing. But a link that was left out does contradict
-  "every link was replaced".
+  of contents, modes, owners, groups, times, link targets or sharing. But a link that was left out
+  does contradict "every link was replaced". An entry whose owner was 0, and still is, counts neither
+  for nor against "had its owner set to 0".
 - A link dangles if, followed in the source, it leads to a name that doesn't exist, even one below a
   file. Where that can't be told, as with denied access, a loop or a link that has changed during
   the run, it counts neither for nor against the two causes that speak of dangling.
@@ -67,14 +73,18 @@
 - A span of time is looked for among the entries whose times moved later, from their first new time
   that's no earlier than nine in ten of their old ones, to their last. Every new time in that range
   counts toward the groups that README.md describes. If no group is large, the span is the whole
-  range. An entry outside the span contradicts it.
+  range. An entry outside the span contradicts it. The same goes for a span for one kind of entry.
 - A time that was kept contradicts a reset to a span of time, even if it lies in that span.
 - If two causes explain a difference, the one with the most support, less contradictions, takes it.
   But a rounding, or a shift of up to 26 hours, comes before any other cause of times.
+- Of causes of owners or groups that tie, the earlier of these wins: every entry's was set to one
+  number, one number was changed to another, every entry's was raised or lowered, and every file's,
+  folder's or link's was set. Changes of one number to another that tie are listed by the old number.
 - A rewriting of targets is shown with the shortest start that fits, unless fewer links contradict
   it for the deepest folder that all the rewritten targets were in.
 - Only the commonest guesses are tried, such as 32 patterns of missing names. The rest are
-  leftovers.
+  leftovers. But no cause of owners or groups is missed, however many there are, and a thousand
+  owners over 100,000 entries take ten seconds at most.
 - Whether two files match is decided by their bytes. The sizes that are printed, or that choose
   among causes of contents, are those that the file system reports.
 - A text file is one with no zero byte in its first 8,000, and those decide what line endings it
