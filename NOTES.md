@@ -1,8 +1,8 @@
 # Notes
 
 ## Open questions
-- **Should a set-user-ID file be singled out when its owner isn't what changed?** One that gained the
-  bit, or that's only in the copy, can go under a cause of modes or names like any other file.
+- **Should a set-user-ID file be singled out when its owner isn't what changed?** One that gained
+  the bit, or that's only in the copy, can go under a cause of modes or names like any other file.
 
 ## Rules that must always hold
 1. A copy is called identical only if nothing that's compared differs.
@@ -54,8 +54,8 @@
 - An entry contradicts a cause if the cause's sentence is false of it, and that aspect of it could
   be compared. So an unreadable file contradicts no cause of contents, and a missing one no cause
   of contents, modes, owners, groups, times, link targets or sharing. But a link that was left out
-  does contradict "every link was replaced". An entry whose owner was 0, and still is, counts neither
-  for nor against "had its owner set to 0".
+  does contradict "every link was replaced". An entry whose owner was 0, and still is, counts
+  neither for nor against "had its owner set to 0".
 - A link dangles if, followed in the source, it leads to a name that doesn't exist, even one below a
   file. Where that can't be told, as with denied access, a loop or a link that has changed during
   the run, it counts neither for nor against the two causes that speak of dangling.
@@ -79,7 +79,7 @@
   But a rounding, or a shift of up to 26 hours, comes before any other cause of times.
 - Of causes of owners or groups that tie, the earlier of these wins: every entry's was set to one
   number, one number was changed to another, every entry's was raised or lowered, and every file's,
-  folder's or link's was set. Changes of one number to another that tie are listed by the old number.
+  folder's or link's was set. Changes of one number to another that tie are listed by old number.
 - A rewriting of targets is shown with the shortest start that fits, unless fewer links contradict
   it for the deepest folder that all the rewritten targets were in.
 - Only the commonest guesses are tried, such as 32 patterns of missing names. The rest are

@@ -1,8 +1,9 @@
 # faithful
 
 Was the copy faithful? `faithful` walks a tree and its copy together, on Linux. It compares names,
-kinds, contents, modes, modification times, link targets and which names share one file. It grades
-each of those, explains what it can with a few blanket causes, and prints the differences left over.
+kinds, contents, modes, owners, groups, modification times, link targets and which names share one
+file. It grades each of those, explains what it can with a few blanket causes, and prints the
+differences left over.
 
     stet build                    # writes tmp/main
     tmp/main SOURCE COPY          # shows three differences under each cause
@@ -32,10 +33,12 @@ prints
     kinds                  5           0           0  preserved
     contents               4           0           0  preserved
     modes                  1           4           0  partly preserved
+    owners                 5           0           0  preserved
+    groups                 5           0           0  preserved
     times                  5           0           0  preserved
     link targets           0           0           0  none to compare
     shared files           0           0           0  none to compare
-    Not compared: owners, access times, extended attributes and ACLs.
+    Not compared: access times, extended attributes and ACLs.
 
     Causes (1)
       Every entry was stripped of mode bit 0020 (group write)

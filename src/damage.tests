@@ -41,6 +41,7 @@ pub table Damage | sentence: Str {
   change_kinds   | ""
   corrupt        | ""
   edit_later     | ""
+  give_away      | ""
   join_files     | ""
   mount_folders  | ""
   deny_source    | ""
@@ -111,6 +112,13 @@ fn Copier.mode(edit self, shape: Shape, original: Int) -> Int {
   mode
 }
 
+fn Copier.owner_and_group(edit self, original: Node) -> (Int, Int) {
+  var owner = original.owner, group = original.group
+  if @does(:give_away) { owner = [0, 1001, 4_294_967_294][@rng.below(3)] }
+  if @does(:give_away) { group = [0, 1001, 4_294_967_294][@rng.below(3)] }
+  (owner, group)
+}
+
 fn Copier.time(edit self, shape: Shape, original: Int) -> Int {
   var nanos = original
   if @does(:edit_later) { nanos += @rng.below(600) * second }
@@ -155,7 +163,8 @@ fn Copier.copy_entry(edit self, path: Str, to: Str) {
 
   shape = @shape(original.shape)
   (mode, nanos) = (@mode(shape, original.mode), @time(shape, original.nanos))
-  @world.add(to, Node { shape, mode, nanos, inode: 0 })
+  (owner, group) = @owner_and_group(original)
+  @world.add(to, Node { shape, mode, nanos, inode: 0, owner, group })
   if shape is not :folder { return }
 
   if to != "c" and @does(:mount_folders) { @world.nodes[to] = original }
@@ -189,7 +198,9 @@ fn Copier.deny_some(edit self) {
     bits = [0o400, 0o100, 0o700][@rng.below(3)]
     for name in @world.nodes.keys() {
       edit node = @world.nodes.get(name) else continue
-      if node.inode == inode { node.mode &= ~bits }
+      if node.inode != inode { continue }
+      node.mode &= ~bits
+      node.owner = 0  // The fake disk only enforces the modes of what its own user owns.
     }
   }
 }

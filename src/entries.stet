@@ -14,6 +14,8 @@ fn entry_of(metadata: Metadata) -> Entry {
   Entry {
     kind: metadata.kind,
     mode: metadata.mode,
+    owner: u32(metadata.user),
+    group: u32(metadata.group),
     modified: metadata.modified,
     size: metadata.size,
     device_numbers: (metadata.major, metadata.minor),

@@ -11,6 +11,8 @@ spec fn matches(aspect: Aspect, pair: Pair) -> Bool {
     :contents if source.kind == :file => pair.contents is :same
     :contents => source.device_numbers == copied.device_numbers
     :modes => source.mode == copied.mode
+    :owners => source.owner == copied.owner
+    :groups => source.group == copied.group
     :times => source.modified == copied.modified
     :targets => source.target == copied.target
     :sharing => pair.sharing.parted_from is none and pair.sharing.joined_to is none
@@ -26,7 +28,7 @@ spec fn applies(aspect: Aspect, pair: Pair) -> Bool {
     :names | :kinds => true
     :contents => is_same_kind and source.kind is not :folder | :link | :pipe | :socket
     :modes => is_same_kind and source.kind != :link
-    :times => is_same_kind
+    :owners | :groups | :times => is_same_kind
     :targets => is_same_kind and source.kind == :link
     :sharing => is_same_kind and (pair.sharing.names_in_source > 1 or not matches(aspect, pair))
   }

@@ -58,6 +58,8 @@ spec fn is_faithful(pair: Pair) -> Bool {
     and pair.replacement.is_target != true
     and pair.sharing.parted_from is none
     and pair.sharing.joined_to is none
+    and source.owner == copied.owner
+    and source.group == copied.group
     and source.modified == copied.modified
     and (if source.kind is :link {
       source.target == copied.target
@@ -112,4 +114,13 @@ pub fn verdict(pairs: [Pair]) -> Verdict {
 pub proof fn table_agrees_with_verdict(pairs: [Pair], aspect: Aspect) {
   claim if verdict(pairs) is not :different { tally(pairs, aspect).differing == 0 }
   claim if verdict(pairs) is :identical { tally(pairs, aspect).unknown == 0 }
+}
+
+// Whatever else is true of an entry, if it's someone else's now, the copy is called different.
+pub proof fn new_owner_is_never_identical(pairs: [Pair], pair: Pair) {
+  require pairs.has(pair)
+  require pair.source is :present(source)
+    and pair.copied is :present(copied)
+    and (source.owner != copied.owner or source.group != copied.group)
+  claim verdict(pairs) is :different
 }

@@ -14,10 +14,12 @@ const identical_report = """
   kinds                  3           0           0  preserved
   contents               2           0           0  preserved
   modes                  3           0           0  preserved
+  owners                 3           0           0  preserved
+  groups                 3           0           0  preserved
   times                  3           0           0  preserved
   link targets           0           0           0  none to compare
   shared files           0           0           0  none to compare
-  Not compared: owners, access times, extended attributes and ACLs.
+  Not compared: access times, extended attributes and ACLs.
 
   """
 

@@ -139,7 +139,8 @@ pub fn spots(world: World) -> List<Spot> {
 }
 
 pub const aspects: List<Text> = [
-  "names", "kinds", "contents", "modes", "times", "link targets", "shared files",
+  "names", "kinds", "contents", "modes", "owners", "groups", "times", "link targets",
+  "shared files",
 ]
 
 // A difference has every way in which it may be worded.
@@ -230,6 +231,10 @@ pub fn Spot.judge(self, aspect: Str, all: [Spot]) -> Judgment {
       source.mode == copied.mode,
       "mode {source.mode.to_radix(8, 4)} became {copied.mode.to_radix(8, 4)}",
     )
+    ("owners", _, _) =>
+      kept_or(source.owner == copied.owner, "owner {source.owner} became {copied.owner}")
+    ("groups", _, _) =>
+      kept_or(source.group == copied.group, "group {source.group} became {copied.group}")
     ("times", _, _) => kept_or(
       source.nanos == copied.nanos,
       "time {stamp(source.nanos)} became {stamp(copied.nanos)}",

@@ -8,6 +8,8 @@ pub type Mode = Int where 0 <= it <= 0o7777
 pub data Entry {
   kind: FileKind,
   mode: Mode,
+  owner: u32,
+  group: u32,
   modified: FileTime,
   size: Int = 0,
   target: List<u8> = [],                // of a link
@@ -70,7 +72,7 @@ pub fn Pair.is_top(self) -> Bool { @path == "." }
 pub fn Pair.name(self) -> Str { @path.cut_last('/').1 else @path }
 
 // Whether the copy has a link's target in its place. The pair's `source` then describes that
-// target, so that its mode and time are compared too.
+// target, so that its mode, owner, group and time are compared too.
 pub fn Pair.is_followed_link(self) -> Bool { @replacement.is_target == true }
 
 // The things that a copy can preserve. A difference is one aspect of one pair.
@@ -79,6 +81,8 @@ pub table Aspect | title: Str {
   kinds          | "kinds"
   contents       | "contents"
   modes          | "modes"
+  owners         | "owners"
+  groups         | "groups"
   times          | "times"
   targets        | "link targets"
   sharing        | "shared files"
@@ -114,6 +118,8 @@ pub fn Pair.outcome(self, aspect: Aspect) -> Outcome {
     :kinds => kept_if(not @is_followed_link())
     :contents => contents_outcome(source, copied, @contents)
     :modes => if is_link { :not_applicable } else { kept_if(source.mode == copied.mode) }
+    :owners => kept_if(source.owner == copied.owner)
+    :groups => kept_if(source.group == copied.group)
     :times => kept_if(source.modified == copied.modified)
     :targets => if is_link { kept_if(source.target == copied.target) } else { :not_applicable }
     :sharing => @sharing.outcome()

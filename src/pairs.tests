@@ -6,6 +6,8 @@ test "each aspect differs by itself" {
   expect differences(pair()) == []
   expect differences(Pair { ..pair(), contents: :different }) == [:contents]
   expect differences(pair(copied: entry(mode: 0o4644))) == [:modes]
+  expect differences(pair(copied: Entry { ..entry(), owner: 1 })) == [:owners]
+  expect differences(pair(copied: Entry { ..entry(), group: 1 })) == [:groups]
   expect differences(pair(copied: entry(nanos: 1))) == [:times]
   expect differences(pair(entry(:link), Entry { ..entry(:link), target: ['x'] })) == [:targets]
 
@@ -17,6 +19,7 @@ test "a missing name or a changed kind is one difference" {
   expect differences(Pair { ..pair(), copied: :absent }) == [:names]
   expect differences(Pair { ..pair(), source: :absent, copied: :unreadable }) == [:names]
   expect differences(pair(copied: entry(:folder, 0o755, 5))) == [:kinds]
+  expect differences(pair(copied: Entry { ..entry(:folder), owner: 1, group: 1 })) == [:kinds]
 }
 
 test "what wasn't read is unknown" {

@@ -53,6 +53,7 @@ fn guesses(pairs: [Pair], aspect: Aspect) -> List<Cause> {
     :kinds => causes_of_kinds
     :contents => effects_on_contents(pairs).map(effect => Cause { effect })
     :modes => in_each_scope(scope => guess_modes.effects(pairs, scope))
+    :owners | :groups => []
     :times => in_each_scope(scope => guess_times.effects(pairs, scope))
     :targets => guess_targets.effects(pairs).map(effect => Cause { effect })
     :sharing => [Cause { effect: :hard_link_broken }]

@@ -56,6 +56,8 @@ fn describe(pairs: [Pair], pair: Pair, aspect: Aspect) -> Text {
     :kinds => describe_kinds(pair)
     :contents => describe_contents(source, copied)
     :modes => "mode {spelling.mode(source.mode)} became {spelling.mode(copied.mode)}"
+    :owners => "owner {source.owner} became {copied.owner}"
+    :groups => "group {source.group} became {copied.group}"
     :times => "time {spelling.moment(source.modified)} became {spelling.moment(copied.modified)}"
     :targets => "target {spelling.target(source.target)} became {spelling.target(copied.target)}"
     :sharing => describe_sharing(pairs, pair.sharing)
@@ -78,7 +80,7 @@ fn add_grades(edit out: Text, pairs: [Pair]) {
     out.add(grade_row(aspect.title, counts, tally.grade().title))
   }
 
-  out.add("Not compared: owners, access times, extended attributes and ACLs.\n")
+  out.add("Not compared: access times, extended attributes and ACLs.\n")
 }
 
 fn add_section(edit out: Text, title: Str, take lines: List<Text>) {

@@ -10,7 +10,7 @@ import ./mounts { Mounts }
 import ./propose { propose }
 import ./samples
 import ./sentences
-import ./trees { level_times, make_file, make_folder, make_link, set_mode, set_time }
+import ./trees { level_times, make_file, make_folder, make_link, set_mode, set_owner, set_time }
 import ./walk { walk }
 import ./worlds { World }
 
@@ -131,7 +131,7 @@ test "each blanket damage is given its own cause" {
 fn check_report_on(world: World) {
   world.make_entries()
   folders = world.mounts()
-  world.set_times_and_modes()
+  world.set_metadata()
   Fs.denied = world.hidden
   with FileInfo = take folders {
     full_report = printed(true)
@@ -221,11 +221,13 @@ test "a folder that's mounted in both trees is unknown, and nothing below it is 
   with FileInfo = take one_data {
     expect exit_code() == 3
     expect printed(true).ends_with("ACLs.\n{unknown}")
-    expect report_lines(true)[3..10].join("\n") == """
+    expect report_lines(true)[3..12].join("\n") == """
       names                  3           0           1  unknown
       kinds                  3           0           1  unknown
       contents               1           0           1  unknown
       modes                  3           0           1  unknown
+      owners                 3           0           1  unknown
+      groups                 3           0           1  unknown
       times                  3           0           1  unknown
       link targets           0           0           1  unknown
       shared files           0           0           1  unknown
@@ -411,4 +413,75 @@ test "a copy that took two passes has one span" {
     "Every entry had its time reset to between 2027-01-06T10:00:00Z and 2027-01-09T10:00:09Z",
     "explains 10 differences, contradicted by 0 entries",
   ]
+}
+
+// An aspect's row of the table, without its title and with one space between its columns.
+fn row(title: Str) -> Text {
+  line = report_lines(true).first_where(line => line.starts_with(title)) else panic("no such row")
+  line.trim_prefix(title).words().list().join(" ")
+}
+
+// Makes two trees that match. The name d is a folder, those that start with l are links, and the
+// rest are files.
+fn make_twins_of(names: [Text]) {
+  for top in ["s", "c"] {
+    for name in names {
+      make("{top}/{name}", match name {
+        "d" => :folder(false)
+        _ if name.starts_with("l") => :link(false)
+        else => :file(:unix)
+      })
+    }
+  }
+
+  level_times()
+}
+
+fn give(top: Str, names: [Text], owner: Int, group: Int = 0) {
+  for name in names {
+    set_owner(if name == "." { "{top}" } else { "{top}/{name}" }, owner, group)
+  }
+}
+
+test "a copy that lost every owner and group isn't identical" {
+  names: List<Text> = [".", "a", "b", "c", "l"]
+  make_twins_of(names[1..])
+  give("s", names, 1001, 50)
+  expect [row("owners"), row("groups")] == ["0 5 0 lost", "0 5 0 lost"] and exit_code() == 1
+
+  give("c", names, 1001, 50)
+  expect [row("owners"), row("groups")] == ["5 0 0 preserved", "5 0 0 preserved"]
+  expect exit_code() == 0
+}
+
+test "a link that was replaced by its target has the target's owner compared" {
+  for path in ["s/f", "c/f", "c/l"] {
+    make_file(path)
+    set_owner(path, 1001)
+  }
+
+  make_link("s/l", "f")
+  level_times()
+  expect row("owners") == "3 0 0 preserved"
+
+  set_owner("c/l", 0)
+  expect findings()
+    == ["Leftovers (2)", "l: link became a file that matches its target", "l: owner 1001 became 0"]
+}
+
+test "the owner of what can't be read is still compared" {
+  make_twins_of(["d", "f"])
+  for top in ["s", "c"] {
+    give(top, ["d", "f"], 1001)
+    for name in ["d", "f"] { set_mode("{top}/{name}", 0) }
+  }
+
+  Fs.user = 1001
+  expect row(each("owners", "groups", "times")) == "3 0 1 unknown" and exit_code() == 3
+
+  Fs.user = 0
+  set_owner("c/f", 1002)
+  Fs.user = 1001
+  expect findings()[..2] == ["Leftovers (1)", "f: owner 1001 became 1002"]
+  expect row("contents") == "0 0 2 unknown" and exit_code() == 1
 }

@@ -3,7 +3,7 @@ import system { FileKind, FileTime }
 import ./pairs { Entry, FileId, Mode, Pair }
 
 pub fn entry(kind: FileKind = :file, mode: Mode = 0o644, nanos: Int = 0) -> Entry {
-  Entry { kind, mode, modified: FileTime.from_nanos(nanos) }
+  Entry { kind, mode, owner: 0, group: 0, modified: FileTime.from_nanos(nanos) }
 }
 
 pub fn pair(source: Entry = entry(), copied: Entry = entry(), path: Str = "a") -> Pair {

@@ -32,6 +32,11 @@ pub fn make_hard_link(path: Str, to: Str) { file_details.make_hard_link_in(here(
 
 pub fn set_mode(path: Str, mode: Int) { file_details.set_metadata(here(), path, mode: mode) }
 
+// This clears the set-ID bits, as chown does.
+pub fn set_owner(path: Str, owner: Int, group: Int = 0) {
+  file_details.set_metadata(here(), path, user: owner, group: group)
+}
+
 pub fn set_time(path: Str, seconds: Int, nanos: Int = 0) {
   file_details.set_metadata(here(), path, modified: FileTime.from_seconds(seconds, nanos))
 }

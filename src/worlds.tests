@@ -9,7 +9,7 @@ pub const second = 1_000_000_000
 pub type Shape = file(Text) | folder | link(Text) | pipe
 
 // Names that have the same inode are one file, or one folder mounted twice, and have equal nodes.
-pub data Node { shape: Shape, mode: Int, nanos: Int, inode: Int }
+pub data Node { shape: Shape, mode: Int, nanos: Int, inode: Int, owner: Int = 0, group: Int = 0 }
 
 // A folder comes before what's in it.
 pub data World {
@@ -75,7 +75,7 @@ pub fn World.resolve(self, path: Str) -> Destination {
 
 pub fn World.put_on_disk(self) {
   @make_entries()
-  @set_times_and_modes()
+  @set_metadata()
 }
 
 pub fn World.make_entries(self) {
@@ -92,9 +92,10 @@ pub fn World.make_entries(self) {
   }
 }
 
-pub fn World.set_times_and_modes(self) {
+pub fn World.set_metadata(self) {
   for path in @nodes.keys().reversed() {
     node = @node(path)
+    trees.set_owner(path, node.owner, node.group)
     trees.set_time(path, node.nanos / second, node.nanos % second)
     if node.shape is not :link(_) { trees.set_mode(path, node.mode) }
   }
@@ -179,7 +180,9 @@ pub fn with_source(edit rng: Rng, share: F64) -> World {
     modes = if shape is :folder { [0o755, 0o775, 0o700] } else { [0o644, 0o664, 0o660] }
     fraction = [0, second / 2, rng.below(second), rng.below(second)][rng.below(4)]
     nanos = (9 * 86_400 + rng.below(600)) * second + fraction
-    world.add(path, Node { shape, mode: modes[rng.below(3)], nanos, inode: 0 })
+    mode = modes[rng.below(3)]
+    (owner, group) = ([0, 33, 1001, 1002][rng.below(4)], [0, 50, 1001][rng.below(3)])
+    world.add(path, Node { shape, mode, nanos, inode: 0, owner, group })
   }
 
   for (first, other) in second_names {
