@@ -150,6 +150,22 @@ fn kept_or(is_kept: Bool, wording: Str) -> Judgment {
   if is_kept { :kept } else { :changed([wording]) }
 }
 
+// `word` is "owner" or "group".
+pub fn number_of(word: Str, node: Node) -> Int {
+  if word == "owner" { node.owner } else { node.group }
+}
+
+pub fn runs_as_its(word: Str, node: Node) -> Bool {
+  node.kind() == "file" and node.mode.to_radix(2, 12)[if word == "owner" { 0 } else { 1 }] == '1'
+}
+
+fn judge_number(word: Str, source: Node, copied: Node) -> Judgment {
+  (before, after) = (number_of(word, source), number_of(word, copied))
+  bit = if word == "owner" { "set-user-ID" } else { "set-group-ID" }
+  warning = if runs_as_its(word, copied) { ", and the copy is {bit}" } else { "" }
+  kept_or(before == after, "{word} {before} became {after}{warning}")
+}
+
 fn stamp(nanos: Int) -> Text {
   time.Timestamp.from_nanos(nanos).format_fixed(if nanos % worlds.second == 0 { 0 } else { 9 })
 }
@@ -231,10 +247,8 @@ pub fn Spot.judge(self, aspect: Str, all: [Spot]) -> Judgment {
       source.mode == copied.mode,
       "mode {source.mode.to_radix(8, 4)} became {copied.mode.to_radix(8, 4)}",
     )
-    ("owners", _, _) =>
-      kept_or(source.owner == copied.owner, "owner {source.owner} became {copied.owner}")
-    ("groups", _, _) =>
-      kept_or(source.group == copied.group, "group {source.group} became {copied.group}")
+    ("owners", _, _) => judge_number("owner", source, copied)
+    ("groups", _, _) => judge_number("group", source, copied)
     ("times", _, _) => kept_or(
       source.nanos == copied.nanos,
       "time {stamp(source.nanos)} became {stamp(copied.nanos)}",

@@ -88,6 +88,24 @@ pub table Aspect | title: Str {
   sharing        | "shared files"
 }
 
+// The two numbers that say whose an entry is, and the mode bit that makes a program run as each.
+pub table Role | aspect: Aspect | set_id_bit: Mode | set_id_title: Str {
+  owner        | :owners        | 0o4000           | "set-user-ID"
+  group        | :groups        | 0o2000           | "set-group-ID"
+}
+
+pub fn Entry.number(self, role: Role) -> u32 {
+  match role {
+    :owner => @owner
+    :group => @group
+  }
+}
+
+// On a folder the bits mean something else, and nothing but a regular file can be run.
+pub fn Entry.is_set_id(self, role: Role) -> Bool {
+  @kind is :file and (@mode & role.set_id_bit) != 0
+}
+
 pub type Outcome = kept | differs | unknown | not_applicable
 
 fn kept_if(is_same: Bool) -> Outcome {

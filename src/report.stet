@@ -1,7 +1,7 @@
 // Writes the report.
 import ./explain { Explanation, Finding, is_full_account }
 import ./grades { Verdict }
-import ./pairs { Aspect, Entry, Pair, Sharing, Side }
+import ./pairs { Aspect, Entry, Pair, Role, Sharing, Side }
 import ./spelling
 import ./wording
 
@@ -30,6 +30,11 @@ fn describe_contents(source: Entry, copied: Entry) -> Text {
   "contents differ, and {source.size.with_noun("byte", "bytes")} became {copied.size.with_commas()}"
 }
 
+fn describe_number(role: Role, source: Entry, copied: Entry) -> Text {
+  change = "{role.name} {source.number(role)} became {copied.number(role)}"
+  if copied.is_set_id(role) { "{change}, and the copy is {role.set_id_title}" } else { change }
+}
+
 fn describe_sharing(pairs: [Pair], sharing: Sharing) -> Text {
   var parts = List<Text>()
   if sharing.parted_from is some(other) {
@@ -56,8 +61,8 @@ fn describe(pairs: [Pair], pair: Pair, aspect: Aspect) -> Text {
     :kinds => describe_kinds(pair)
     :contents => describe_contents(source, copied)
     :modes => "mode {spelling.mode(source.mode)} became {spelling.mode(copied.mode)}"
-    :owners => "owner {source.owner} became {copied.owner}"
-    :groups => "group {source.group} became {copied.group}"
+    :owners => describe_number(:owner, source, copied)
+    :groups => describe_number(:group, source, copied)
     :times => "time {spelling.moment(source.modified)} became {spelling.moment(copied.modified)}"
     :targets => "target {spelling.target(source.target)} became {spelling.target(copied.target)}"
     :sharing => describe_sharing(pairs, pair.sharing)

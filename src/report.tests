@@ -485,3 +485,19 @@ test "the owner of what can't be read is still compared" {
   expect findings()[..2] == ["Leftovers (1)", "f: owner 1001 became 1002"]
   expect row("contents") == "0 0 2 unknown" and exit_code() == 1
 }
+
+test "only a regular file whose copy has the bit is said to be set-user-ID or set-group-ID" {
+  (shape, kind) = each((worlds.Shape.file("x"), "file"), (:folder, "folder"), (:pipe, "pipe"))
+  (before, after) = (each(0o755, 0o6755), each(0o755, 0o2745, 0o4755, 0o7755))
+  var world = World {}
+  for (top, mode, owner, group) in [("s", before, 1001, 50), ("c", after, 0, 0)] {
+    world.add(top, worlds.Node { shape: :folder, mode: 0o700, nanos: 0, inode: 0 })
+    world.add("{top}/a", worlds.Node { shape, mode, nanos: 0, inode: 0, owner, group })
+  }
+
+  check_report_on(world)
+  expect findings().has("a: owner 1001 became 0, and the copy is set-user-ID")
+    == (kind == "file" and after is 0o4755 | 0o7755)
+  expect findings().has("a: group 50 became 0, and the copy is set-group-ID")
+    == (kind == "file" and after is 0o2745 | 0o7755)
+}

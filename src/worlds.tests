@@ -181,6 +181,7 @@ pub fn with_source(edit rng: Rng, share: F64) -> World {
     fraction = [0, second / 2, rng.below(second), rng.below(second)][rng.below(4)]
     nanos = (9 * 86_400 + rng.below(600)) * second + fraction
     mode = modes[rng.below(3)]
+      | if rng.chance(0.2) { [0o2000, 0o4000, 0o6000][rng.below(3)] } else { 0 }
     (owner, group) = ([0, 33, 1001, 1002][rng.below(4)], [0, 50, 1001][rng.below(3)])
     world.add(path, Node { shape, mode, nanos, inode: 0, owner, group })
   }
