@@ -58,12 +58,13 @@ prints
 | kinds | Links, or just those that don't dangle, were replaced by their targets. Links were replaced by files that hold the target's name |
 | contents | Files were emptied or cut off at one size. Line endings were converted |
 | modes | Bits were stripped or added. One mode was forced |
+| owners, groups | All were set to one number, or raised or lowered by one amount. One number became another, for any number of users. A set-user-ID file's new owner, or a set-group-ID file's new group, is always a leftover |
 | times | Times were rounded, shifted, or reset to one time or to the time of copying |
 | link targets | The start of each target was rewritten |
 | shared files | Hard links were broken into separate files |
 
-A cause of modes or times may cover only files, only folders or only links. NOTES.md has the finer
-rules.
+A cause of modes or times, or one that sets owners or groups to one number, may cover only files,
+only folders or only links. NOTES.md has the finer rules.
 
 ## What to expect
 - It reads every byte of both trees, which may update access times. A file with many names isn't

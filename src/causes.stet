@@ -1,9 +1,9 @@
 // The blanket explanations, and what one pair says for or against each.
 import system { FileKind, FileTime }
 import ./conversions { Conversion }
-import ./facts { is_changed, is_kept }
+import ./facts { is_changed, is_kept, is_set_id }
 import ./meanings { is_false_of, would_make }
-import ./pairs { Aspect, Entry, Mode, Pair, Replacement, Tree }
+import ./pairs { Aspect, Entry, Mode, Pair, Replacement, Role, Tree }
 
 // A statement that every entry in the scope has undergone the effect.
 pub data Cause { effect: Effect, scope: Scope = :everything }
@@ -19,6 +19,9 @@ pub type Effect =
   | crlf_to_lf
   | bits_changed(stripped: Mode, added: Mode)
   | mode_forced(Mode)
+  | number_set(Role, to: u32)
+  | renumbered(Role, from: u32, to: u32)
+  | number_shifted(Role, amount: Int)
   | time_converted(Conversion)
   | time_reset(earliest: FileTime, latest: FileTime)
   | target_rewritten(from: List<u8>, to: List<u8>)
@@ -43,6 +46,7 @@ pub fn Effect.aspect(self) -> Aspect {
     :link_followed | :link_stored_as_text => :kinds
     :cut_to(_) | :lf_to_crlf | :crlf_to_lf => :contents
     :bits_changed(_, _) | :mode_forced(_) => :modes
+    :number_set(role, _) | :renumbered(role, _, _) | :number_shifted(role, _) => role.aspect
     :time_converted(_) | :time_reset(_, _) => :times
     :target_rewritten(_, _) => :targets
     :hard_link_broken => :sharing
@@ -72,7 +76,7 @@ pub fn Scope.covers(self, pair: Pair) -> Bool {
 // How well the copy of an entry fits an effect.
 type Fit =
   | exact     // it's just what the effect would have made
-  | silent    // it neither shows the effect alone nor rules it out
+  | silent    // it neither shows the effect alone nor rules it out, or is too risky to explain
   | contrary  // it can't have undergone the effect
 
 fn exact_if(is_expected: Bool) -> Fit {
@@ -80,7 +84,7 @@ fn exact_if(is_expected: Bool) -> Fit {
 }
 
 fn Effect.fit(self, pair: Pair) -> Fit {
-  claim (result is :exact) == would_make(self, @aspect(), pair)
+  claim (result is :exact) == (would_make(self, @aspect(), pair) and not is_set_id(@aspect(), pair))
   claim (result is :contrary) == is_false_of(self, @aspect(), pair)
 
   if self is :left_out { return fit_of_absence(pair, :copied) }
@@ -105,6 +109,12 @@ fn Effect.fit(self, pair: Pair) -> Fit {
     :cut_to(_) | :lf_to_crlf | :crlf_to_lf => :silent
     :bits_changed(stripped, added) => fit_of_bits(source, copied, stripped, added)
     :mode_forced(mode) => exact_if(copied.mode == mode)
+    :number_set(role, to) => fit_of_number(role, copied, copied.number(role) == to)
+    :renumbered(role, from, to) if source.number(role) == from =>
+      fit_of_number(role, copied, copied.number(role) == to)
+    :renumbered(_, _, _) => :silent
+    :number_shifted(role, amount) =>
+      fit_of_number(role, copied, Int(copied.number(role)) - source.number(role) == amount)
     :time_converted(conversion) => exact_if(conversion.turns(source.modified, copied.modified))
     // A time that was kept wasn't reset, however wide the span that it lies in.
     :time_reset(earliest, latest) if earliest < latest and copied.modified == source.modified =>
@@ -135,11 +145,19 @@ fn fit_of_bits(source: Entry, copied: Entry, stripped: Mode, added: Mode) -> Fit
   if copied.mode == ((source.mode & ~stripped) | added) { :exact } else { :silent }
 }
 
+// A program that now runs as someone else is for the user to see, however that came about.
+fn fit_of_number(role: Role, copied: Entry, is_expected: Bool) -> Fit {
+  if is_expected and copied.is_set_id(role) { :silent } else { exact_if(is_expected) }
+}
+
 // Whether this cause accounts for the whole of a difference that the pair has.
 pub fn Cause.explains(self, pair: Pair) -> Bool {
   spec aspect = @effect.aspect()
   claim result
-    == (is_changed(aspect, pair) and @scope.covers(pair) and would_make(@effect, aspect, pair))
+    == (is_changed(aspect, pair)
+      and @scope.covers(pair)
+      and would_make(@effect, aspect, pair)
+      and not is_set_id(aspect, pair))
 
   pair.differs(@effect.aspect()) and @scope.covers(pair) and @effect.fit(pair) is :exact
 }

@@ -26,6 +26,10 @@ pub table Damage | sentence: Str {
   swap_bits      | "entry was stripped of mode bit 0200 (owner write), and given bit 0002"
   file_modes     | "file had its mode set to 0605"
   folder_modes   | "folder had its mode set to 0711"
+  root_owners    | "entry had its owner set to 0"
+  new_user       | "entry whose owner was 1001 had that changed to 2001"
+  container      | "entry had its group raised by 100000"
+  link_groups    | "link had its group set to 7"
   round_down     | "entry had its time rounded down to a multiple of 1 s"
   round_nearest  | "entry had its time rounded to the nearest multiple of 1 ms"
   fat_disk       | "entry had its time rounded up to a multiple of 2 s, and moved 1 h earlier"
@@ -114,6 +118,10 @@ fn Copier.mode(edit self, shape: Shape, original: Int) -> Int {
 
 fn Copier.owner_and_group(edit self, original: Node) -> (Int, Int) {
   var owner = original.owner, group = original.group
+  if @does(:root_owners) { owner = 0 }
+  if owner == 1001 and @does(:new_user) { owner = 2001 }
+  if @does(:container) { group += 100_000 }
+  if original.shape is :link(_) and @does(:link_groups) { group = 7 }
   if @does(:give_away) { owner = [0, 1001, 4_294_967_294][@rng.below(3)] }
   if @does(:give_away) { group = [0, 1001, 4_294_967_294][@rng.below(3)] }
   (owner, group)

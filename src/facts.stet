@@ -56,6 +56,16 @@ pub spec fn is_changed(aspect: Aspect, pair: Pair) -> Bool {
   applies(aspect, pair) and not is_unread(aspect, pair) and not matches(aspect, pair)
 }
 
+// Whether the copy is a file that runs as its owner, or as its group, whichever the aspect is.
+pub spec fn is_set_id(aspect: Aspect, pair: Pair) -> Bool {
+  :present(copied) = pair.copied else return false
+  copied.kind == :file and match aspect {
+    :owners => (copied.mode & 0o4000) != 0
+    :groups => (copied.mode & 0o2000) != 0
+    else => false
+  }
+}
+
 // Whether emptying the source's folder here would empty the copy's. What replaced a link is left
 // out, since the source has only the link, and that differs already.
 pub spec fn is_only_copy(pair: Pair) -> Bool {

@@ -36,6 +36,12 @@ pub spec fn would_make(effect: Effect, aspect: Aspect, pair: Pair) -> Bool {
       and (copied.mode & added) == added
       and ((source.mode ^ copied.mode) & ~(stripped | added)) == 0
     (:modes, :mode_forced(mode)) => copied.mode == mode
+    (:owners, :number_set(:owner, to)) => copied.owner == to
+    (:groups, :number_set(:group, to)) => copied.group == to
+    (:owners, :renumbered(:owner, from, to)) => source.owner == from and copied.owner == to
+    (:groups, :renumbered(:group, from, to)) => source.group == from and copied.group == to
+    (:owners, :number_shifted(:owner, amount)) => copied.owner == source.owner + amount
+    (:groups, :number_shifted(:group, amount)) => copied.group == source.group + amount
     (:times, :time_converted(conversion)) =>
       is_conversion(conversion, source.modified, copied.modified)
     (:times, :time_reset(earliest, latest)) => earliest <= copied.modified <= latest
@@ -68,6 +74,9 @@ pub spec fn is_false_of(effect: Effect, aspect: Aspect, pair: Pair) -> Bool {
     :lf_to_crlf => pair.source_endings.has_lf
     :crlf_to_lf => pair.source_endings.has_crlf
     :bits_changed(stripped, added) => (copied.mode & stripped) != 0 or (~copied.mode & added) != 0
+    :renumbered(:owner, from, _) => source.owner == from
+    :renumbered(:group, from, _) => source.group == from
+    :number_set(_, _) | :number_shifted(_, _) => true
     :target_rewritten(from, _) => from.is_prefix_of(source.target)
     :hard_link_broken => pair.sharing.names_in_source > 1
     :left_out | :added | :mode_forced(_) | :time_converted(_) | :time_reset(_, _) => true

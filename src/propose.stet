@@ -3,6 +3,7 @@
 import ./causes { Cause, Effect, Scope }
 import ./guess_modes
 import ./guess_names
+import ./guess_owners
 import ./guess_targets
 import ./guess_times
 import ./pairs { Aspect, Pair }
@@ -53,7 +54,8 @@ fn guesses(pairs: [Pair], aspect: Aspect) -> List<Cause> {
     :kinds => causes_of_kinds
     :contents => effects_on_contents(pairs).map(effect => Cause { effect })
     :modes => in_each_scope(scope => guess_modes.effects(pairs, scope))
-    :owners | :groups => []
+    :owners => guess_owners.guesses(pairs, :owner)
+    :groups => guess_owners.guesses(pairs, :group)
     :times => in_each_scope(scope => guess_times.effects(pairs, scope))
     :targets => guess_targets.effects(pairs).map(effect => Cause { effect })
     :sharing => [Cause { effect: :hard_link_broken }]

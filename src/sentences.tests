@@ -133,6 +133,26 @@ fn read_modes(predicate: Str, before: Int, after: Int) -> Reading {
   reading("modes", ((before ^ after) & ~stripped & ~given) == 0, true)
 }
 
+// `word` is "owner" or "group".
+fn read_numbers(word: Str, predicate: Str, source: Node, copied: Node) -> Reading {
+  (before, after) = (model.number_of(word, source), model.number_of(word, copied))
+  (is_about, expected) = match predicate.words().list() {
+    ["had", "its", _, "set", "to", to] => (true, number(to))
+    ["whose", _, "was", from, "had", "that", "changed", "to", to] =>
+      (before == number(from), number(to))
+    ["had", "its", _, "raised", "by", amount] => (true, before + number(amount))
+    ["had", "its", _, "lowered", "by", amount] => (true, before - number(amount))
+    else => panic("expected a change of owner or group")
+  }
+
+  // A program that runs as someone else can count against a cause, but never for one.
+  if after == expected and model.runs_as_its(word, copied) {
+    return reading("{word}s", false, true)
+  }
+
+  reading("{word}s", is_about, after == expected)
+}
+
 fn read_times(predicate: Str, before: Int, after: Int) -> Reading {
   if between(predicate, "reset to between ", " and ") is some(first) {
     last = between(predicate, " and ") else ""
@@ -200,12 +220,14 @@ pub fn read(sentence: Str, spot: Spot, all: [Spot]) -> Reading {
   (:shown(source), :shown(copied)) =
     (spot.source, spot.copied) else return reading("kinds", false, false)
   if predicate.contains(" target") { return read_targets(sentence, source, copied) }
-  if not predicate.contains(" mode ") and not predicate.contains(" time ") {
+  word = between(predicate, "had its ", " ") else between(predicate, "whose ", " ") else ""
+  if word is not "owner" | "group" | "time" and not predicate.contains(" mode ") {
     return read_contents(sentence, source, copied)
   }
 
   expect ["entry", "file", "folder", "link"].has(subject)
   if subject != "entry" and subject != source.kind() { return reading("kinds", false, false) }
   if predicate.contains(" mode ") { return read_modes(predicate, source.mode, copied.mode) }
+  if word != "time" { return read_numbers(word, predicate, source, copied) }
   read_times(predicate, source.nanos, copied.nanos)
 }

@@ -84,6 +84,10 @@ pub fn sentence(cause: Cause) -> Text {
     :target_rewritten(from, to) =>
       "whose target starts with {spelling.target(from)} had that changed to {spelling.target(to)}"
     :mode_forced(mode) => "had its mode set to {spelling.mode(mode)}"
+    :number_set(role, to) => "had its {role.name} set to {to}"
+    :renumbered(role, from, to) => "whose {role.name} was {from} had that changed to {to}"
+    :number_shifted(role, amount) =>
+      "had its {role.name} {if amount < 0 { "lowered" } else { "raised" }} by {amount.abs()}"
     :time_converted(conversion) => "had its time {converted(conversion)}"
     :time_reset(first, last) if first == last => "had its time reset to {spelling.moment(first)}"
     :time_reset(first, last) =>
