@@ -1,6 +1,7 @@
 // Divides an aspect's differences among causes. Any causes may be proposed, in any order, and
 // what's claimed here still holds.
 import ./causes { Cause }
+import ./index { Index }
 import ./pairs { Aspect, Pair }
 
 // A cause that's shown. Here a difference is the position of its pair.
@@ -40,13 +41,10 @@ pub spec fn is_full_account(explanation: Explanation, pairs: [Pair]) -> Bool {
     }
 }
 
-fn find_differences(pairs: [Pair], aspect: Aspect) -> List<Int> {
-  claim every at in result { 0 <= at < pairs.size }
-  claim every at: Int { times_in(result, at) == differences_at(pairs, aspect, at) }
-
+fn positions_of(flags: [Bool]) -> List<Int> {
   var found = List<Int>()
-  for at, pair in pairs {
-    if pair.differs(aspect) { found.push(at) }
+  for at, is_set in flags {
+    if is_set { found.push(at) }
   }
 
   found
@@ -65,17 +63,19 @@ pub fn explain(pairs: [Pair], aspect: Aspect, proposed: [Cause]) -> Explanation 
   // The report lists a cause's differences by the cause's own aspect.
   claim every finding in result.findings { finding.cause.effect.aspect() == aspect }
 
-  var findings = List<Finding>(), leftovers = find_differences(pairs, aspect)
+  index = Index(pairs, aspect)
+  var findings = List<Finding>(), is_left = pairs.map(pair => pair.differs(aspect))
   for cause in proposed {
     if cause.effect.aspect() != aspect { continue }
-    explained = leftovers.filter(at => cause.explains(pairs[at]))
+    concerned = index.concerned(cause)
+    explained = concerned.filter(at => is_left[at] and cause.explains(pairs[at]))
     if explained.is_empty() { continue }
-    contradictions = pairs.count(pair => cause.is_contradicted_by(pair))
+    contradictions = concerned.count(at => cause.is_contradicted_by(pairs[at]))
     if not is_convincing(explained.size, contradictions) { continue }
 
-    leftovers = leftovers.filter(at => not cause.explains(pairs[at]))
+    for at in explained { is_left[at] = false }
     findings.push(Finding { cause, explained, contradictions })
   }
 
-  Explanation { aspect, findings, leftovers }
+  Explanation { aspect, findings, leftovers: positions_of(is_left) }
 }

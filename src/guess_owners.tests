@@ -125,3 +125,17 @@ test "the largest numbers are printed plainly, and a shift doesn't wrap around" 
     == ["Every entry had its owner lowered by 4294967293"]
   expect found.leftovers == [3]
 }
+
+// With a pass over the pairs for each cause, this would run out of time.
+test "there's no limit on how many users get a cause" {
+  pairs = List.filled_by(20_000, at => {
+    user = u32(at / 2)
+    samples.pair(
+      Entry { ..samples.entry(), owner: user },
+      Entry { ..samples.entry(), owner: 50_000 - user },
+    )
+  })
+
+  found = explain(pairs, :owners, propose(pairs, :owners))
+  expect found.findings.size == 10_000 and found.leftovers == []
+}

@@ -1,4 +1,4 @@
-// Guesses at causes. A bad guess is harmless, since `explain` tests each against every pair, and a
+// Guesses at causes. A bad guess is harmless, since `explain` tests each against the pairs, and a
 // missed one only leaves more leftovers.
 import ./causes { Cause, Effect, Scope }
 import ./guess_modes
@@ -6,6 +6,7 @@ import ./guess_names
 import ./guess_owners
 import ./guess_targets
 import ./guess_times
+import ./index { Index }
 import ./pairs { Aspect, Pair }
 import ./votes { commonest }
 
@@ -29,12 +30,12 @@ fn effects_on_contents(pairs: [Pair]) -> List<Effect> {
 
 // Dangling links come before the patterns of names, so that they win a tie with those. They lose a
 // tie with all links.
-fn causes_of_names(pairs: [Pair]) -> List<Cause> {
+fn causes_of_names(pairs: [Pair], index: Index) -> List<Cause> {
   common = guess_names.guesses(pairs)
   dangling = Cause { effect: :left_out, scope: :dangling_link }
   if not pairs.any(pair => dangling.explains(pair)) { return common }
   links = Cause { effect: :left_out, scope: :originally(:link) }
-  if score(links, pairs) == score(dangling, pairs) {
+  if score(links, pairs, index) == score(dangling, pairs, index) {
     [links, dangling] + common
   } else {
     [dangling] + common
@@ -48,9 +49,9 @@ const causes_of_kinds: List<Cause> = [
   Cause { effect: :link_followed, scope: :live_link },
 ]
 
-fn guesses(pairs: [Pair], aspect: Aspect) -> List<Cause> {
+fn guesses(pairs: [Pair], aspect: Aspect, index: Index) -> List<Cause> {
   match aspect {
-    :names => causes_of_names(pairs)
+    :names => causes_of_names(pairs, index)
     :kinds => causes_of_kinds
     :contents => effects_on_contents(pairs).map(effect => Cause { effect })
     :modes => in_each_scope(scope => guess_modes.effects(pairs, scope))
@@ -62,10 +63,10 @@ fn guesses(pairs: [Pair], aspect: Aspect) -> List<Cause> {
   }
 }
 
-fn score(cause: Cause, pairs: [Pair]) -> Int {
-  pairs.sum(pair => if cause.explains(pair) {
+fn score(cause: Cause, pairs: [Pair], index: Index) -> Int {
+  index.concerned(cause).sum(at => if cause.explains(pairs[at]) {
     1
-  } else if cause.is_contradicted_by(pair) {
+  } else if cause.is_contradicted_by(pairs[at]) {
     -1
   } else {
     0
@@ -75,7 +76,8 @@ fn score(cause: Cause, pairs: [Pair]) -> Int {
 // Returns the best first. Of two that are equally good, the earlier guess wins.
 pub fn propose(pairs: [Pair], aspect: Aspect) -> List<Cause> {
   if not pairs.any(pair => pair.differs(aspect)) { return [] }
-  var scored = guesses(pairs, aspect).map(cause => (cause, score(cause, pairs)))
+  index = Index(pairs, aspect)
+  var scored = guesses(pairs, aspect, index).map(cause => (cause, score(cause, pairs, index)))
   scored.sort_by(((cause, points)) => (guess_times.is_last_resort(cause.effect), -points))
   scored.map(((cause, _)) => cause)
 }

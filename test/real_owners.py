@@ -2,6 +2,7 @@
 """Runs the built program on a real disk, on trees whose entries belong to many users."""
 import os
 import subprocess
+import time
 
 
 def report(source, copy, exit_code=1):
@@ -36,6 +37,17 @@ def make_programs(top, owner, group):
         settle(path, owner, group)
 
 
+def make_homes(top, number_of):
+    os.mkdir(top)
+    for user in range(1, 1001):
+        number = number_of(user)
+        os.mkdir(f"{top}/{user}")
+        for name in range(99):
+            make_file(f"{top}/{user}/{name}", number, number)
+        settle(f"{top}/{user}", number, number)
+    settle(top, 0, 0)
+
+
 LARGEST = 2**32 - 2
 try:
     make_file("probe", LARGEST, LARGEST)
@@ -60,3 +72,17 @@ assert found == [
     "sg: group 50 became 0, and the copy is set-group-ID",
     "su: owner 4294967294 became 0, and the copy is set-user-ID",
 ], found
+
+# Each of a thousand users has a new number, and so has each one's group.
+make_homes("homes", lambda user: 1000 + user)
+make_homes("new-homes", lambda user: 5000 - user)
+start = time.monotonic()
+found = below_table("homes", "new-homes")
+seconds = time.monotonic() - start
+expected = ["Causes (2000)"]
+for word in ["owner", "group"]:
+    for user in range(1, 1001):
+        expected.append(f"Every entry whose {word} was {1000 + user} had that changed to {5000 - user}")
+        expected.append("explains 100 differences, contradicted by 0 entries")
+assert found == expected, found[:9]
+assert seconds <= 10, seconds
