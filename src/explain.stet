@@ -1,7 +1,7 @@
 // Divides an aspect's differences among causes. Any causes may be proposed, in any order, and
 // what's claimed here still holds.
 import ./causes { Cause }
-import ./index { Index }
+import ./index { Index, misses_nothing }
 import ./pairs { Aspect, Pair }
 
 // A cause that's shown. Here a difference is the position of its pair.
@@ -41,7 +41,20 @@ pub spec fn is_full_account(explanation: Explanation, pairs: [Pair]) -> Bool {
     }
 }
 
+spec fn ones_at(flags: [Bool], at: Int) -> Int {
+  if 0 <= at < flags.size and flags[at] { 1 } else { 0 }
+}
+
+fn clear(edit flags: List<Bool>, positions: [Int]) {
+  claim flags.size == (old flags).size
+  claim every at, is_set in flags { is_set == ((old flags)[at] and times_in(positions, at) == 0) }
+
+  for at in positions { flags[at] = false }
+}
+
 fn positions_of(flags: [Bool]) -> List<Int> {
+  claim every at: Int { times_in(result, at) == ones_at(flags, at) }
+
   var found = List<Int>()
   for at, is_set in flags {
     if is_set { found.push(at) }
@@ -66,14 +79,22 @@ pub fn explain(pairs: [Pair], aspect: Aspect, proposed: [Cause]) -> Explanation 
   index = Index(pairs, aspect)
   var findings = List<Finding>(), is_left = pairs.map(pair => pair.differs(aspect))
   for cause in proposed {
+    invariant is_left.size == pairs.size
+    invariant every finding in findings { is_honest(finding, pairs) }
+    invariant every at: Int {
+      findings.sum(finding => times_in(finding.explained, at)) + ones_at(is_left, at)
+        == differences_at(pairs, aspect, at)
+    }
+
     if cause.effect.aspect() != aspect { continue }
+    proof misses_nothing(index, cause, pairs)
     concerned = index.concerned(cause)
     explained = concerned.filter(at => is_left[at] and cause.explains(pairs[at]))
     if explained.is_empty() { continue }
     contradictions = concerned.count(at => cause.is_contradicted_by(pairs[at]))
     if not is_convincing(explained.size, contradictions) { continue }
 
-    for at in explained { is_left[at] = false }
+    clear(edit is_left, explained)
     findings.push(Finding { cause, explained, contradictions })
   }
 
