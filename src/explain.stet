@@ -100,3 +100,20 @@ pub fn explain(pairs: [Pair], aspect: Aspect, proposed: [Cause]) -> Explanation 
 
   Explanation { aspect, findings, leftovers: positions_of(is_left) }
 }
+
+// A program that now runs as someone else is never hidden under a cause.
+pub proof fn set_id_file_is_left_over(explanation: Explanation, pairs: [Pair], at: Size) {
+  require is_full_account(explanation, pairs) and at < pairs.size
+  require pairs[at].source is :present(source)
+    and pairs[at].copied is :present(copied)
+    and source.kind == :file
+    and copied.kind == :file
+    and match explanation.aspect {
+      :owners => source.owner != copied.owner and copied.mode / 0o4000 == 1
+      :groups => source.group != copied.group and copied.mode / 0o2000 % 2 == 1
+      else => false
+    }
+
+  claim every finding in explanation.findings { not finding.explained.has(at) }
+  claim explanation.leftovers.has(at)
+}
