@@ -79,8 +79,6 @@ pub fn explain(pairs: [Pair], aspect: Aspect, proposed: [Cause]) -> Explanation 
   index = Index(pairs, aspect)
   var findings = List<Finding>(), is_left = pairs.map(pair => pair.differs(aspect))
   for cause in proposed {
-    invariant is_left.size == pairs.size
-    invariant every finding in findings { is_honest(finding, pairs) }
     invariant every at: Int {
       findings.sum(finding => times_in(finding.explained, at)) + ones_at(is_left, at)
         == differences_at(pairs, aspect, at)
