@@ -74,7 +74,12 @@ only folders or only links. NOTES.md has the finer rules.
 - A tree can be of any depth, but two things are then unknown: what replaced a link whose path is
   over about 4,000 bytes, and what's below more levels that branch than half of `ulimit -Hn`. Nor
   can it tell whether a link with so long a path dangles.
-- A million empty files on each side took 15 s and 450 MB. Memory doesn't grow with a file's size.
+- A million empty files on each side took 22 s and 475 MB. Memory doesn't grow with a file's size.
+  A thousand renumbered users and groups over 100,000 entries took 2 s.
+- A single file that's mounted in both trees matches, since it can't be told from a hard link that
+  the trees share, as after `cp -al`. Deleting the source may then delete the only copy.
+- Owners and groups are the numbers that the kernel reports. A container or a network mount may
+  show all the owners that it can't map as one number, such as 65534, and those then match.
 - It can't know when the copy ran. "Reset to between…" splits the new times wherever they're more
   than 24 hours apart, and runs from the first large group to the last. A large group has at least
   two entries, and a tenth of them all. So a stray is still hidden if it's within a day of a large
@@ -89,8 +94,12 @@ The walk records what each tree has at each path. These are proved of whatever i
 - The verdict is identical exactly when every entry was read on both sides and matches, and no
   folder has the same device and inode number as its copy, apart from what replaced a link.
   It's different exactly when something is known to differ, and otherwise unknown.
+- An entry that was looked up in both trees, and has another owner or group in the copy, makes the
+  verdict different.
 - The table's three counts are right for each aspect, and each grade follows from them.
 - In every aspect, each difference goes under exactly one cause or among the leftovers.
+- If a regular file has a new owner and its copy is set-user-ID, or a new group and its copy is
+  set-group-ID, that difference is among the leftovers, and under no cause.
 - A cause takes only differences that it would have made, and its count of contradictions is the
   number of entries that it's known to be false of. No entry does both. src/meanings.stet says what
   each cause means. A missing entry counts only toward causes of names and kinds.
@@ -128,7 +137,7 @@ arithmetic and indexes that aren't proved are checked at run time.
 - Where a span of time starts and ends.
 - The printed text, and that a cause's sentence says what the proofs take it to mean.
 
-The main test makes damaged copies on a fake disk, with every two of 41 kinds of damage and with
+The main test makes damaged copies on a fake disk, with every two of 46 kinds of damage and with
 random mixes. The trees have hard links, pipes, live and dangling links, and unreadable entries. A
 model that imports none of the program checks each line of the report. It reads each cause's
 sentence, does what it says to the source, and compares that with the copy. These trees have short
@@ -136,6 +145,10 @@ files and plain names, and no devices or sockets. Links are also tried under a f
 names. Long files, devices and sockets have just a few examples each. Mounts are only simulated, by
 giving the fake disk's entries other device and inode numbers.
 
+A second model tries every cause of owners or groups that a few small numbers allow, to check that
+none is missed and that ties go the right way.
+
 Other tests fail each disk call of a walk in turn. On a real disk, the built program grades copies
 made by `cp` and `tar`, very wide and deep trees, and trees where the kernel denies it access. If
-root runs the tests, that last one gives up root's power to override modes.
+root runs the tests, that last one gives up root's power to override modes. Trees with set-user-ID
+programs, and with a thousand users, are made only if the tests may give files away.
