@@ -1,8 +1,8 @@
 # Notes
 
 ## Open questions
-- **Should a set-user-ID file be singled out when its owner isn't what changed?** One that gained
-  the bit, or that's only in the copy, can go under a cause of modes or names like any other file.
+- **Should `--list` be able to save FILE inside SOURCE or COPY?** That would break rule 6, so today
+  such a FILE isn't saved, and the exit is 2.
 
 ## Rules that must always hold
 1. A copy is called identical only if nothing that's compared differs.
@@ -18,6 +18,8 @@
 9. A copy in which any entry's owner or group changed is never called identical.
 10. A set-user-ID file with a new owner, or a set-group-ID file with a new group, is never hidden
     under a cause.
+11. The list that `--list` saves has each path that's to be copied again exactly once, and no other.
+12. With `--list`, an exit of 0, 1 or 3 means that the whole list was saved.
 
 ## Other rules
 - Extended attributes and ACLs aren't compared, so a copy that lost them can be "identical". Every
@@ -26,7 +28,9 @@
   never looked up. They're compared, or unknown, wherever a time is, so a link's own owner counts.
 - If a regular file's owner changed and its copy is set-user-ID, that difference is a leftover, and
   says so. The file contradicts a cause of owners that's false of it, and otherwise counts neither
-  way. The same goes for its group and set-group-ID. The source's mode plays no part.
+  way. The same goes for its group and set-group-ID. The source's mode plays no part. Only a new
+  owner or group singles out such a file: one that gained the bit, or that's only in the copy, can
+  go under a cause of modes or names.
 - A difference is one aspect of one path, so a file with the wrong mode and time has two.
 - A missing name or a changed kind is that path's only difference. But a link that was replaced by
   its target also has that target's mode, owner, group, time and entries compared with the copy's.
@@ -91,3 +95,13 @@
   has.
 - A name with a space, a quote, a backslash or an unprintable byte is printed in quotes, with
   unprintable bytes as `\xNN`. Times are printed in UTC.
+- A path is to be copied again if the source has an entry there, and it has a difference in any
+  aspect, under a cause or not. Unknowns alone don't count. A link that was replaced by its target
+  is listed, but nothing below it is.
+- The list has each path's raw bytes, relative to SOURCE, and then a zero byte. The top is `.`. The
+  paths are sorted by their bytes, so the top needn't come first.
+- FILE is replaced whole or not at all, even by an empty list. If it's a link, the file that it
+  leads to is replaced. A pipe is refused. If SOURCE or COPY is refused, FILE is left as it was.
+- The list is saved after the report is printed, and each is tried even if the other fails.
+- FILE isn't saved if it leads into either tree, or if that can't be told, as when a folder above
+  SOURCE can't be searched. What a link in a tree leads to outside it isn't part of that tree.
