@@ -136,3 +136,16 @@ pub fn check_brief(brief_report: Str, full_report: Str) {
     expect shown.lines.size == min(cause.lines.size, 4)
   }
 }
+
+// Checks the list of the paths to copy again.
+pub fn check_list(world: World, list: [u8]) {
+  spots = model.spots(world)
+  links = spots.filter(spot => spot.is_target == true).map(spot => "{spot.path}/")
+  wanted = spots.filter(spot => {
+    spot.source is not :absent
+      and aspects.any(aspect => spot.judge(aspect, spots) is :changed(_))
+      and not links.any(link => spot.path.starts_with(link))
+  })
+
+  expect list.utf8() == wanted.map(spot => "{spot.path}\0").sorted().join("")
+}

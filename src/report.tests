@@ -8,6 +8,7 @@ import ./conversions { Unit }
 import ./damage { Damage, damaged }
 import ./mounts { Mounts }
 import ./propose { propose }
+import ./recopy
 import ./samples
 import ./sentences
 import ./trees { level_times, make_file, make_folder, make_link, set_mode, set_owner, set_time }
@@ -137,6 +138,7 @@ fn check_report_on(world: World) {
     full_report = printed(true)
     audit.check(world, full_report)
     audit.check_brief(printed(false), full_report)
+    audit.check_list(world, recopy.render(walk("s", "c")))
   }
 }
 
