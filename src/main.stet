@@ -1,29 +1,69 @@
-// faithful SOURCE COPY
+// faithful [--all] [--list FILE] SOURCE COPY
 import cli
 import io
 import ./explain { explain }
 import ./grades
-import ./pairs { Aspect }
+import ./outside
+import ./pairs { Aspect, Pair }
 import ./propose { propose }
+import ./recopy
 import ./report
 import ./walk
 
-// Nothing is ever written to either tree, or to any other file.
-claim never uses files except [files.read]
+// Nothing is ever written to either tree. The only file that's saved is the one that --list names,
+// and only once both trees have been walked.
+claim never uses files except [files.read, outside.save]
+
+claim before outside.save(file, _, source_top, copied_top, pairs) {
+  walk.walk(source_top, copied_top) returned pairs
+    and any cli.read<Options>(_, _, _, _, _) returned options {
+      options.list is some(list) and file == list.path()
+    }
+}
 
 // The exit code when there's no verdict. `grades.Verdict` has the others.
 const trouble: u8 = 2
 
 // Grades what a copy of a tree preserved, and explains the differences with a few common causes.
-// Exits with 0 if the trees are identical, 1 if they differ, 2 if there's no verdict, and 3 if no
-// difference was found but something couldn't be read.
+// Exits with 0 if the trees are identical, 1 if they differ, 2 if there's no verdict or the list
+// wasn't saved, and 3 if no difference was found but something couldn't be read.
 data Options {
   source: cli.File,  // the folder that was copied
   copied: cli.File,  // its copy
   all: Bool,         // list every difference under its cause, and not just a few
+  list: cli.File?,   // save the paths to copy again in FILE, each followed by a zero byte
 }
 
-Options is cli.Cli { source as "SOURCE", copied as "COPY", all as "-a --all" }
+Options is cli.Cli {
+  source as "SOURCE", copied as "COPY", all as "-a --all", list as "--list FILE"
+}
+
+// This and `save_list` return whether they succeeded, and say why if they didn't.
+fn print_report(text: Str) -> Bool {
+  io.write_stdout(text) catch e {
+    // A reader such as `head` closes its end once it has seen enough.
+    if e.reason is not :closed { Log.line("faithful: the report is incomplete: {e}") }
+    return false
+  }
+
+  true
+}
+
+fn save_list(options: Options, pairs: [Pair]) -> Bool {
+  file = options.list else return true
+  list = recopy.render(pairs)
+  outside.save(file.path(), list, options.source.path(), options.copied.path(), pairs) catch e {
+    match e {
+      io.Error(failure) => Log.line("faithful: the list wasn't saved: {failure}")
+      outside.InTree(inside) =>
+        Log.line("faithful: the list wasn't saved: FILE is inside the {inside.tree.title}")
+    }
+
+    return false
+  }
+
+  true
+}
 
 fn main() -> u8 {
   // A script can trust the exit code: it's the verdict on what the walk found, and only once the
@@ -37,9 +77,18 @@ fn main() -> u8 {
     }
   }
 
+  // With --list, it's also given only once the whole list for that walk has been saved.
+  claim after cli.read<Options>(_, _, _, _, _) returned options {
+    if result != trouble and options.list is not none {
+      any walk.walk(_, _) returned found {
+        any outside.save(_, saved, _, _, _) returned _ { saved == recopy.render(found) }
+      }
+    }
+  }
+
   // There's no verdict only if a step failed.
   claim if result == trouble {
-    cli.read<Options> failed or walk.walk failed or io.write_stdout failed
+    cli.read<Options> failed or walk.walk failed or io.write_stdout failed or outside.save failed
   }
 
   options = cli.read<Options>("faithful") catch e { return cli.report(e) }
@@ -52,10 +101,7 @@ fn main() -> u8 {
 
   verdict = grades.verdict(pairs)
   explanations = Aspect.all.map(aspect => explain(pairs, aspect, propose(pairs, aspect)))
-  io.write_stdout(report.render(pairs, verdict, explanations, options.all)) catch e {
-    if e.reason is :closed { return trouble }  // A reader such as `head` has seen enough.
-    return io.report(trouble, "faithful: the report is incomplete: {e}")
-  }
-
-  verdict.exit_code
+  is_printed = print_report(report.render(pairs, verdict, explanations, options.all))
+  is_saved = save_list(options, pairs)
+  if is_printed and is_saved { verdict.exit_code } else { trouble }
 }

@@ -1,5 +1,11 @@
 // These tests run the real main on a simulated machine.
-import server/scenarios { CommandResult, main_host, run_command, write_file }
+import system
+import server/scenarios {
+  CommandResult, main_host, read_file, read_file_bytes, run_command, write_file,
+}
+import ./trees {
+  level_times, make_file, make_folder, make_hard_link, make_link, set_mode, set_owner, set_time,
+}
 
 fn with_trees(scene: fn()) {
   files: List<(Str, [u8])> = [("s/a", "1"), ("s/b", "2"), ("c/a", "1"), ("c/b", "2")]
@@ -67,5 +73,138 @@ test "there's no verdict without two folders" with scenarios {
       == CommandResult { exit_code: 2, stderr: "faithful: SOURCE and COPY are the same folder\n" }
     expect run_command("s/a c/a").exit_code == 2
     expect run_command("s").exit_code == 2
+  })
+}
+
+// Runs a scene once `make` has filled the trees old and new. All their times start out the same.
+fn with_old_and_new(make: fn(), scene: fn()) {
+  scenarios.run(main, autostart: false, () => {
+    main_host().run_function(() => {
+      for top in ["old", "new"] { make_folder(top) }
+      make()
+      level_times()
+    })
+
+    scene()
+  })
+}
+
+fn make_in_both(names: [Str]) {
+  for name in names {
+    for top in ["old", "new"] { make_file("{top}/{name}") }
+  }
+}
+
+// Checks the list and the exit code, and that --list changes nothing that's printed.
+fn expect_list(list: [u8], exit_code: Int, operands: Str = "old new") {
+  run = run_command("--list todo {operands}")
+  expect run == run_command(operands) and run.exit_code == exit_code
+  expect read_file_bytes("todo") == copy list
+}
+
+test "the list has all that's under a cause, with or without --all" with scenarios {
+  with_old_and_new(
+    () => {
+      make_in_both(["a", "b", "c", "d", "e", "f"])
+      for name in ["a", "b", "c", "d", "e"] { set_mode("old/{name}", 0o664) }
+    },
+    () => {
+      expect run_command("old new").stdout.contains("and 2 more (--all lists them)")
+      expect_list("a\0b\0c\0d\0e\0", 1, each("old new", "--all old new"))
+    },
+  )
+}
+
+test "the list has each of the source's paths that differs, once" with scenarios {
+  with_old_and_new(
+    () => {
+      make_in_both(["a", "k"])
+      for path in ["old/d.txt", "old/d/x", "old/d/y", "new/extra"] { make_file(path) }
+      set_mode("new", 0o700)
+      set_mode("new/a", 0o604)
+      set_owner("new/a", 1001)
+    },
+    () => expect_list(".\0a\0d\0d.txt\0d/x\0d/y\0", 1),
+  )
+}
+
+test "an old list is emptied if there's nothing to copy" with scenarios {
+  has_extra = each(false, true)
+  with_old_and_new(
+    () => {
+      make_in_both(["a"])
+      if has_extra { make_file("new/extra") }
+    },
+    () => {
+      write_file("todo", "earlier")
+      expect_list("", if has_extra { 1 } else { 0 })
+    },
+  )
+}
+
+test "the list has split files and a replaced link, but nothing below that" with scenarios {
+  with_old_and_new(
+    () => {
+      make_in_both(["d/x", "h1"])
+      make_link("old/l", "d")
+      make_hard_link("old/h2", "old/h1")
+      for path in ["new/h2", "new/l/x"] { make_file(path) }
+      set_mode("new/l/x", 0o600)
+    },
+    () => expect_list("h1\0h2\0l\0", 1),
+  )
+}
+
+test "the list has names as their raw bytes" with scenarios {
+  with_old_and_new(
+    () => {
+      for name in ["Z", "a b", "n\nl", system.decode_file_name([0xff])] { make_file("old/{name}") }
+    },
+    () => expect_list(concat(["Z\0a b\0n\nl\0", [0xff, 0]]), 1),
+  )
+}
+
+test "an unreadable file is listed only if it's known to differ" with scenarios {
+  with_old_and_new(
+    () => {
+      make_in_both(["f"])
+      for path in ["old/f", "new/f"] { set_mode(path, 0) }
+    },
+    () => {
+      expect_list("", 3)
+      main_host().run_function(() => set_time("new/f", 60))
+      expect_list("f\0", 1)
+    },
+  )
+}
+
+test "a list that can't be saved is no verdict" with scenarios {
+  with_trees(() => {
+    expect run_command("--list nowhere/todo s c") == CommandResult {
+      exit_code: 2,
+      stdout: identical_report,
+      stderr: "faithful: the list wasn't saved: \"nowhere/todo\": no such file or folder\n",
+    }
+  })
+}
+
+test "the old list stays if an operand is refused" with scenarios {
+  with_trees(() => {
+    write_file("todo", "earlier")
+    expect run_command("--list todo {each("x c", "s x", "s s", "s/a c", "s")}").exit_code == 2
+    expect read_file("todo") == "earlier"
+  })
+}
+
+test "the list is never saved in a tree" with scenarios {
+  with_trees(() => {
+    (file, tree) = each(("s/a", "source"), ("c/a", "copy"))
+    expect run_command("--list {file} s c") == CommandResult {
+      exit_code: 2,
+      stdout: identical_report,
+      stderr: "faithful: the list wasn't saved: FILE is inside the {tree}\n",
+    }
+
+    expect read_file(file) == "1"
   })
 }
