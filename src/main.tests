@@ -1,7 +1,8 @@
 // These tests run the real main on a simulated machine.
 import system
 import server/scenarios {
-  CommandResult, main_host, read_file, read_file_bytes, run_command, write_file,
+  CommandResult, check_all_or_nothing, check_concurrent, main_host, read_file, read_file_bytes,
+  run_command, set_disk_fault, write_file,
 }
 import ./trees {
   level_times, make_file, make_folder, make_hard_link, make_link, set_mode, set_owner, set_time,
@@ -206,5 +207,30 @@ test "the list is never saved in a tree" with scenarios {
     }
 
     expect read_file(file) == "1"
+  })
+}
+
+test "a disk that's full leaves the old list, and is no verdict" with scenarios {
+  with_trees(() => {
+    for path in ["todo", "s/missing"] { write_file(path, "earlier") }
+    set_disk_fault(:full)
+    run = run_command("--list todo s c")
+    expect (run.exit_code, run.stderr)
+      == (2, "faithful: the list wasn't saved: \"todo\": the disk is full\n")
+    expect read_file("todo") == "earlier"
+  })
+}
+
+test "whatever fails, the list is the old one or all of the new one" with scenarios {
+  with_trees(() => {
+    write_file("todo", "earlier")
+    check_all_or_nothing("--list todo s c")
+  })
+}
+
+test "two runs that save one FILE leave one's whole list" with scenarios {
+  with_trees(() => {
+    for path in ["s/x", "c/y"] { write_file(path, "1") }
+    check_concurrent("--list todo s c", "--list todo c s")
   })
 }

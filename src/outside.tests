@@ -49,7 +49,10 @@ test "a file is refused in a tree's folder that's mounted elsewhere too" {
   (folder, tree) = each(("s", Tree.source), ("s/d", Tree.source), ("c/d", Tree.copied))
   var twice = Mounts {}
   for path in [folder, "out"] { twice.renumber(path, device: 101, inode: 2) }
-  with FileInfo = take twice { expect_refusal("out/todo", tree) }
+  make_link("lists/plain", "../out/todo")
+  make_link("lists/dotted", ".././out/./todo")
+  files: List<Path> = ["out/todo", "lists/plain", "lists/dotted"]
+  with FileInfo = take twice { expect_refusal(each(files), tree) }
 }
 
 test "what a link leads to outside the source isn't part of it" {

@@ -10,6 +10,14 @@ def report(source, copy):
     return run.stdout
 
 
+def listed(source, copy):
+    command = [os.environ["PROGRAM"], "--list", "todo", source, copy]
+    run = subprocess.run(command, capture_output=True, text=True)
+    assert run.returncode == 1, run
+    with open("todo") as file:
+        return file.read()
+
+
 def write(path, text, mode):
     with open(path, "w") as file:
         file.write(text)
@@ -42,11 +50,13 @@ write("wide-copy/777", "778", 0o664)
 wide = report("wide", "wide-copy")
 assert "explains 29,999 differences, contradicted by 1 entry" in wide, wide
 assert wide.endswith("Leftovers (1)\n  777: contents differ\n"), wide
+assert listed("wide", "wide-copy") == "".join(sorted(f"{number}\0" for number in range(30_000)))
 
 make_deep("deep", lambda: write("bottom", "a", 0o644))
 make_deep("deep-copy", lambda: write("bottom", "b", 0o644))
 deep = report("deep", "deep-copy")
 assert "Leftovers (1)" in deep and deep.endswith("/bottom: contents differ\n"), deep
+assert listed("deep", "deep-copy") == "a-name-of-some-length/" * 500 + "bottom\0"
 
 # A link can only be followed by its whole path, so down here its replacement is unknown.
 make_deep("deep-link", lambda: os.symlink("/dev/null", "bottom"))

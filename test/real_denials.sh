@@ -62,6 +62,9 @@ END
 has 'Verdict: unknown. No difference was found, but not everything could be read.'
 has 'contents 1 0 1 unknown'
 has 'modes 4 0 0 preserved'
+cp expected unknowns
+check 3 --list todo s c < unknowns
+cmp /dev/null todo
 
 # A folder may be closed, or only listed, or only searched.
 for mode in 000 600 300; do
@@ -147,6 +150,9 @@ Unknown (2)
   .: can't read the folder in the copy: access is denied
   .: can't read the folder in the source: access is denied
 END
+cp expected unknowns
+check 3 --list todo s c < unknowns
+cmp /dev/null todo
 
 twins above-top
 mv s outside
@@ -155,3 +161,11 @@ check 3 outside/s c <<END
 Unknown (1)
   .: can't read the entry in the source: access is denied
 END
+
+# Nothing shows where this source is, so the list might be in it.
+check 2 --list todo outside/s c <<END
+Unknown (1)
+  .: can't read the entry in the source: access is denied
+faithful: the list wasn't saved: "outside/s": access is denied
+END
+[ ! -e todo ]

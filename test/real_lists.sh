@@ -1,0 +1,60 @@
+#!/bin/sh
+set -eu
+# Saves lists on a real disk, where the program's limits are enforced. It runs in an empty folder.
+umask 022
+
+# Checks the exit code of a run that saves its list in the file that's named.
+check() {
+  code=0
+  "$PROGRAM" --list "$2" old new > out 2> errors || code=$?
+  [ "$code" = "$1" ] || { echo "$2: exited with $code, not $1"; cat out errors; exit 1; }
+}
+
+has_list() { printf '.\0Z\0a b\0d\0d.txt\0d/x\0n\nl\0\377\0' | cmp - "$1"; }
+
+mkdir -p old/d old/kept lists
+for name in Z 'a b' d/x d.txt kept/k "$(printf 'n\nl')" "$(printf '\377')"; do
+  echo text > "old/$name"
+done
+ln -s ../lists/far old/far
+touch -d 2020-01-02 old
+mkdir new
+cp -a old/kept old/far new
+ln -s lists/linked linked
+ln -s old/kept shortcut
+ln -s new/./todo dangling
+ln old/Z twin
+mkfifo pipe
+
+for file in todo "$PWD/lists/todo" linked old/far twin; do
+  check 1 "$file"
+  has_list "$file"
+done
+[ -L linked ] && [ "$(cat old/Z)" = text ] || exit 1
+
+# Any write would show in an entry's change time.
+snapshot() { ls -lAiR --time=ctime --full-time old new; }
+
+snapshot > before
+for file in old/Z new/todo shortcut/todo shortcut/../todo dangling; do
+  check 2 "$file"
+  grep -q "the list wasn't saved: FILE is inside the" errors
+done
+for file in nowhere/todo lists pipe /dev/full; do
+  check 2 "$file"
+  grep -q "the list wasn't saved" errors
+done
+snapshot | diff before -
+
+# A report that was lost is no verdict, but the list is still saved.
+rm todo
+code=0
+"$PROGRAM" --list todo old new > /dev/full 2> errors || code=$?
+[ "$code" = 2 ]
+has_list todo
+
+# A copying tool can read the list, and then there's nothing left to copy.
+tar -C old --null --no-recursion -T "$PWD/todo" --format=posix -cf archive
+tar -C new --delay-directory-restore -xpf archive
+check 0 todo
+[ ! -s todo ]
