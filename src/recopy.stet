@@ -1,6 +1,7 @@
 // Makes the list of the paths to copy again.
 import system { raw_name_bytes }
 import ./facts { is_changed }
+import ./grades
 import ./pairs { Aspect, Pair }
 
 // What the user asked to have listed. It doesn't use `Pair.outcome`, so that it can't share a
@@ -47,4 +48,20 @@ pub fn render(pairs: [Pair]) -> List<u8> {
   claim result == paths(pairs).flat_map(path => path + [0])
 
   paths(pairs).flat_map(path => path + [0])
+}
+
+// Nothing is left out whose loss would hurt: an entry that the copy lacks, or a damaged file.
+pub proof fn lost_data_is_listed(pairs: [Pair], pair: Pair) {
+  require pairs.has(pair) and pair.source is not :absent and not pair.is_behind_link
+  require pair.copied is :absent
+    or (pair.source.has_kind(:file)
+      and pair.copied.has_kind(:file)
+      and pair.contents is not :same | :unread)
+  claim paths(pairs).has(raw_name_bytes(pair.path))
+}
+
+// Nobody is told to overwrite a copy in which no difference was found.
+pub proof fn good_copy_is_left_alone(pairs: [Pair]) {
+  require grades.verdict(pairs) is not :different
+  claim render(pairs).is_empty()
 }
