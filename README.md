@@ -5,15 +5,16 @@ kinds, contents, modes, owners, groups, modification times, link targets and whi
 file. It grades each of those, explains what it can with a few blanket causes, and prints the
 differences left over.
 
-    stet build                    # writes tmp/main
-    tmp/main SOURCE COPY          # shows three differences under each cause
-    tmp/main --all SOURCE COPY    # lists them all
+    stet build                          # writes tmp/main
+    tmp/main SOURCE COPY                # shows three differences under each cause
+    tmp/main --all SOURCE COPY          # lists them all
+    tmp/main --list FILE SOURCE COPY    # also saves the paths to copy again
 
 | Exit code | Meaning |
 |-|-|
 | 0 | Identical |
 | 1 | Different. Some entries may be unknown as well |
-| 2 | No verdict: an operand isn't a folder, both are the same folder, or the report was lost |
+| 2 | No verdict: an operand isn't a folder, both are the same folder, the report was lost, or the list wasn't saved |
 | 3 | Unknown: no difference was found, but something couldn't be read, or a subfolder is the same folder in both trees |
 
 ## An example
@@ -50,6 +51,18 @@ prints
     Leftovers (1)
       d: mode 0664 became 0764
 
+## Copying again
+`--list FILE` saves each of the source's paths that has a difference, under a cause or not. The
+paths are relative to SOURCE and sorted. Each is written as its raw bytes and then a zero byte, as
+`tar --null -T FILE` and `rsync --from0 --files-from=FILE` read them. A folder may be listed just
+for its own mode or time, so tell `tar` `--no-recursion`.
+
+The list leaves out what's only in the copy, what has only unknowns, and what's below a link that
+was replaced by its target. So an empty list doesn't mean identical: the exit code says that.
+
+FILE has to be outside both trees, which are never written to. If it isn't, or it can't be saved,
+the report is still printed, standard error says why, and the exit is 2.
+
 ## The causes that it knows
 
 | Aspect | Causes |
@@ -75,9 +88,12 @@ only folders or only links. NOTES.md has the finer rules.
   over about 4,000 bytes, and what's below more levels that branch than half of `ulimit -Hn`. Nor
   can it tell whether a link with so long a path dangles.
 - A million empty files on each side took 22 s and 475 MB. Memory doesn't grow with a file's size.
+  Listing a million paths added about 35 MB, and a second or two.
   A thousand renumbered users and groups over 100,000 entries took 2 s.
 - A single file that's mounted in both trees matches, since it can't be told from a hard link that
   the trees share, as after `cp -al`. Deleting the source may then delete the only copy.
+- FILE is known to be in a tree by its real path, or because the walk met its folder. That misses a
+  second mount of a folder that the walk couldn't reach, and a link that's changed during the save.
 - Owners and groups are the numbers that the kernel reports. A container or a network mount may
   show all the owners that it can't map as one number, such as 65534, and those then match.
 - It can't know when the copy ran. "Reset to between…" splits the new times wherever they're more
@@ -111,6 +127,9 @@ The walk records what each tree has at each path. These are proved of whatever i
   takes a time that's out by a whole unit. A time that was kept counts against "every entry had its
   time reset to between…". No cause of contents takes a file that was found to be neither cut off
   nor converted.
+- The list has the path of each of the source's entries that has a difference and isn't below a link
+  that was replaced by its target, and no other. They're in order of their bytes, and none is there
+  twice. If no difference was found, it's empty.
 
 And of the steps around those:
 - If a comparison of two files gives an answer, and nothing wrote to them meanwhile, they're found
@@ -121,10 +140,13 @@ And of the steps around those:
 - The step that asks which links dangle records nothing else, so it changes neither the unknowns,
   the table nor the verdict.
 - Unless the arguments are refused or ask for help, the exit code is the verdict on what the walk
-  recorded, given only after the report was written. It's 2 only if the walk or that write failed.
+  recorded, given only after the report was written and, with `--list`, the whole list was saved.
+  It's 2 only if the walk, that write or that save failed.
+- The only file that's saved is the one that `--list` names, or that it's a link to. That's only
+  after both trees were walked, and its real path was found to be outside both.
 
-The compiler checks that the program only reads files. The proofs cover runs that don't panic, and
-arithmetic and indexes that aren't proved are checked at run time.
+The compiler checks that the program otherwise only reads files. The proofs cover runs that don't
+panic, and arithmetic and indexes that aren't proved are checked at run time.
 
 ### Only tested
 - The walk: that it visits every path, records it faithfully, and reports all that's unreadable.
@@ -135,20 +157,23 @@ arithmetic and indexes that aren't proved are checked at run time.
 - Which entries a cause is about, such as those that match `*.log`, and guessing and ranking the
   causes. The proofs would allow a report with no causes, and only leftovers.
 - Where a span of time starts and ends.
+- That FILE is refused in a second mount of a tree's folder, and that one outside does get saved.
+  That a failed save leaves the old FILE, and that the saved bytes split back into the same paths.
 - The printed text, and that a cause's sentence says what the proofs take it to mean.
 
 The main test makes damaged copies on a fake disk, with every two of 46 kinds of damage and with
 random mixes. The trees have hard links, pipes, live and dangling links, and unreadable entries. A
-model that imports none of the program checks each line of the report. It reads each cause's
-sentence, does what it says to the source, and compares that with the copy. These trees have short
-files and plain names, and no devices or sockets. Links are also tried under a few hundred odd
+model that imports none of the program checks the list, and each line of the report. It reads each
+cause's sentence, does what it says to the source, and compares that with the copy. These trees have
+short files and plain names, and no devices or sockets. Links are also tried under a few hundred odd
 names. Long files, devices and sockets have just a few examples each. Mounts are only simulated, by
 giving the fake disk's entries other device and inode numbers.
 
 A second model tries every cause of owners or groups that a few small numbers allow, to check that
 none is missed and that ties go the right way.
 
-Other tests fail each disk call of a walk in turn. On a real disk, the built program grades copies
-made by `cp` and `tar`, very wide and deep trees, and trees where the kernel denies it access. If
-root runs the tests, that last one gives up root's power to override modes. Trees with set-user-ID
+Other tests fail each disk call of a walk in turn, and kill a run or cut its power as it saves a
+list. On a real disk, the built program grades copies made by `cp` and `tar`, very wide and deep
+trees, and trees where the kernel denies it access. If root runs the tests, that last one gives up
+root's power to override modes. `tar` also mends a copy from a saved list. Trees with set-user-ID
 programs, and with a thousand users, are made only if the tests may give files away.
