@@ -87,8 +87,8 @@ only folders or only links. NOTES.md has the finer rules.
 - A tree can be of any depth, but two things are then unknown: what replaced a link whose path is
   over about 4,000 bytes, and what's below more levels that branch than half of `ulimit -Hn`. Nor
   can it tell whether a link with so long a path dangles.
-- A million empty files on each side took 22 s and 475 MB. Memory doesn't grow with a file's size.
-  Listing a million paths added about 35 MB, and a second or two.
+- A million empty files on each side took 24 s and 475 MB. Memory doesn't grow with a file's size.
+  Listing a million paths added about 35 MB.
   A thousand renumbered users and groups over 100,000 entries took 2 s.
 - A single file that's mounted in both trees matches, since it can't be told from a hard link that
   the trees share, as after `cp -al`. Deleting the source may then delete the only copy.
