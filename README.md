@@ -107,18 +107,22 @@ only folders or only links. NOTES.md has the finer rules.
 ## What's proved, and what's tested
 ### Proved
 The walk records what each tree has at each path. These are proved of whatever it recorded:
-- The verdict is identical exactly when every entry was read on both sides and matches, and no
-  folder has the same device and inode number as its copy, apart from what replaced a link.
-  It's different exactly when something is known to differ, and otherwise unknown.
+- The verdict is identical exactly when every entry was read on both sides and matches in all nine
+  aspects (the table's rows), and no folder was compared with itself. It's different exactly when
+  something is known to differ, and otherwise unknown. Extended attributes and ACLs play no part.
 - An entry that was looked up in both trees, and has another owner or group in the copy, makes the
   verdict different.
-- The table's three counts are right for each aspect, and each grade follows from them.
+- The table counts the entries that kept each aspect, that differ in it, and for which it's unknown,
+  and each grade follows from those counts. A file that's missing, added or of another kind isn't
+  counted as unknown, even if it can't be read. Nor is one that replaced a link whose target can't
+  be read. So an aspect can be "preserved" in a report that has Unknown lines.
 - In every aspect, each difference goes under exactly one cause or among the leftovers.
 - If a regular file has a new owner and its copy is set-user-ID, or a new group and its copy is
   set-group-ID, that difference is among the leftovers, and under no cause.
-- A cause takes only differences that it would have made, and its count of contradictions is the
-  number of entries that it's known to be false of. No entry does both. src/meanings.stet says what
-  each cause means. A missing entry counts only toward causes of names and kinds.
+- A cause takes only differences that it would have made. Of the entries that it's about, it's
+  contradicted by just those that it's known to be false of, and that count is right. No entry
+  counts both for and against it. A missing entry counts only toward causes of names and kinds.
+  src/meanings.stet says what each cause means.
 - A link that was kept or left out counts against "every link was replaced…", unless it went with
   its folder.
 - "Every dangling link was left out" takes only links that were found to dangle. One for which that
@@ -127,29 +131,31 @@ The walk records what each tree has at each path. These are proved of whatever i
   takes a time that's out by a whole unit. A time that was kept counts against "every entry had its
   time reset to between…". No cause of contents takes a file that was found to be neither cut off
   nor converted.
-- The list has the path of each of the source's entries that has a difference and isn't below a link
-  that was replaced by its target, and no other. They're in order of their bytes, and none is there
-  twice. If no difference was found, it's empty.
+- `--list` lists just the source's paths that have a difference, less those below a link that was
+  replaced by its target. They're sorted by their bytes, and none is there twice. If no difference
+  was found, the list is empty.
 
 And of the steps around those:
 - If a comparison of two files gives an answer, and nothing wrote to them meanwhile, they're found
   to be the same exactly when their bytes are, and cut off exactly when the copy is a shorter start
   of the source.
-- Among the names that count toward sharing, one is found to differ exactly when the trees disagree
-  on which others share its file.
+- A name's hard links are found to differ exactly when the trees disagree on which other names share
+  its file. That's among the names that count toward sharing, which NOTES.md gives.
 - The step that asks which links dangle records nothing else, so it changes neither the unknowns,
   the table nor the verdict.
 - Unless the arguments are refused or ask for help, the exit code is the verdict on what the walk
   recorded, given only after the report was written and, with `--list`, the whole list was saved.
   It's 2 only if the walk, that write or that save failed.
 - The only file that's saved is the one that `--list` names, or that it's a link to. That's only
-  after both trees were walked, and its real path was found to be outside both.
+  after both trees were walked, and its real path was found to be outside both. The check comes
+  before the save, so a link that's changed in between can still lead the save into a tree.
 
 The compiler checks that the program otherwise only reads files. The proofs cover runs that don't
 panic, and arithmetic and indexes that aren't proved are checked at run time.
 
 ### Only tested
-- The walk: that it visits every path, records it faithfully, and reports all that's unreadable.
+- The walk: that it's given SOURCE and COPY the right way round, refuses only bad operands, visits
+  every path, records it faithfully, and reports all that's unreadable.
 - That files that can be read do get an answer, and that it's reused only for other names of the
   same two files.
 - Whether a link dangles or was replaced by its target, whether line endings were converted, and
