@@ -1,4 +1,5 @@
 // These tests run the real main on a simulated machine.
+import file_details
 import system
 import server/scenarios {
   CommandResult, check_all_or_nothing, check_concurrent, main_host, read_file, read_file_bytes,
@@ -233,4 +234,69 @@ test "two runs that save one FILE leave one's whole list" with scenarios {
     for path in ["s/x", "c/y"] { write_file(path, "1") }
     check_concurrent("--list todo s c", "--list todo c s")
   })
+}
+
+// The lines of a report that come after its table.
+fn below_table(report: Str) -> List<Text> {
+  rest = report.cut_text("ACLs.\n").1 else panic("expected a table")
+  rest.lines().filter(line => not line.is_empty()).map(line => "{line.trim()}")
+}
+
+test "a link to the file that replaced it isn't listed" with scenarios {
+  with_old_and_new(
+    () => {
+      make_file("new/f")
+      file_details.make_symlink("new", "via")
+      make_link("old/f", each("../new/f", "/here/new/f", "../via/f"))
+    },
+    () => {
+      expect_list("", 1)
+      expect below_table(run_command("old new").stdout)
+        == ["Leftovers (1)", "f: link became the file that it leads to"]
+      main_host().run_function(() => set_mode("new/f", 0))
+      expect_list("", 1)
+    },
+  )
+}
+
+test "links to what replaced them are left over, beside others that were followed" with scenarios {
+  (target, against) = each(("../new/d", "0 entries"), ("../new/d/x", "1 entry"))
+  with_old_and_new(
+    () => {
+      for path in ["old/t", "new/f", "new/d/x"] { make_file(path) }
+      for name in ["k", "l"] { make_link("old/{name}", "t") }
+      for name in ["k", "l", "t"] { make_hard_link("new/{name}", "old/t") }
+      make_link("old/f", "../new/f")
+      make_link("old/d", target)
+    },
+    () => {
+      expect_list("k\0l\0", 1)
+      lines = below_table(run_command("old new").stdout)
+      expect lines[1..3] == [
+        "Every link was replaced by its target",
+        "explains 2 differences, contradicted by {against}",
+      ]
+
+      extra: List<Text> = if target == "../new/d" { [] } else { ["d/x: file is only in the copy"] }
+      expect lines[6..]
+        == ["d: link became the folder that it leads into"]
+          + extra
+          + ["f: link became the file that it leads to"]
+    },
+  )
+}
+
+test "a link to another path in the copy is listed" with scenarios {
+  with_old_and_new(
+    () => {
+      make_in_both(["t"])
+      make_link("old/l", "../new/t")
+      if each(false, true) { make_hard_link("new/l", "new/t") } else { make_file("new/l") }
+    },
+    () => {
+      expect_list("l\0", 1)
+      expect below_table(run_command("old new").stdout)
+        == ["Leftovers (1)", "l: link became a file that matches its target"]
+    },
+  )
 }
