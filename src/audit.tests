@@ -143,6 +143,7 @@ pub fn check_list(world: World, list: [u8]) {
   links = spots.filter(spot => spot.is_target == true).map(spot => "{spot.path}/")
   wanted = spots.filter(spot => {
     spot.source is not :absent
+      and not spot.leads_here
       and aspects.any(aspect => spot.judge(aspect, spots) is :changed(_))
       and not links.any(link => spot.path.starts_with(link))
   })

@@ -51,6 +51,7 @@ pub table Damage | sentence: Str {
   deny_source    | ""
   deny_copy      | ""
   deny_tops      | ""
+  move_entries   | ""
 }
 
 // The time, a few days after the source's, when the copy is made.
@@ -73,7 +74,7 @@ fn Copier.skips(edit self, from: Str, to: Str) -> Bool {
   shape = @world.node(from).shape
   @does(:lose)
     or (shape is :link(_) and @does(:skip_links))
-    or (@world.resolve(from) is :nowhere and @does(:skip_dangling))
+    or (@world.resolve(from) is :nowhere(_) and @does(:skip_dangling))
     or (shape is :pipe and @does(:skip_pipes))
     or (name.ends_with(".log") and @does(:skip_logs))
     or (name.ends_with("~") and @does(:skip_backups))
@@ -184,6 +185,20 @@ fn Copier.copy_entry(edit self, path: Str, to: Str) {
   }
 }
 
+// Adds entries that were moved to the copy, each with a link to it left in the source.
+fn Copier.move_some(edit self) {
+  for folder in @world.nodes.keys() {
+    below = folder.strip_prefix("c") else continue
+    is_in_both = [folder, "s{below}"].all(path => @world.nodes.get(path)?.shape == :folder)
+    if not is_in_both { continue }
+    for at, shape in [Shape.file("moved\n"), :file("too"), :folder, :pipe] {
+      if not @does(:move_entries) { continue }
+      @add_new("{folder}/moved{at}", shape)
+      @add_new("s{below}/moved{at}", :link("{"../".repeat(below.count("/") + 1)}{folder}/moved{at}"))
+    }
+  }
+}
+
 // Takes away the right to read some files and folders, or even to look an entry up.
 fn Copier.deny_some(edit self) {
   for path in @world.nodes.keys() {
@@ -219,6 +234,7 @@ pub fn damaged(seed: u64, damages: [Damage], share: F64 = 1.0, spared: F64 = 0.0
   world = worlds.with_source(edit rng, share)
   var copier = Copier { world, rng, damages, spared }
   copier.copy_entry("s", "c")
+  copier.move_some()
   copier.deny_some()
   copier.world
 }

@@ -13,6 +13,7 @@ pub data Spot {
   // These two are about a link that the copy replaced, and are none if that couldn't be found out.
   is_target: Bool? = none,
   holds_name: Bool? = none,
+  leads_here: Bool = false,     // the source's link leads to or into what replaced it
   dangles: Bool? = none,        // of the source's link, if that can be told
   unreadable: List<Text> = [],  // such as "file in the copy"
   is_one_folder: Bool = false,
@@ -55,8 +56,12 @@ fn Spot.judge_replacement(edit self, world: World, link: Str, substitute: Str) -
   }
 
   destination = world.resolve(link)
-  if destination is :denied { @cant_read_target() }
-  if destination is :nowhere { @is_target = false }
+  @leads_here = match destination {
+    :found(last) | :nowhere(last) | :denied(last) => "{last}/".starts_with("{substitute}/")
+  }
+
+  if destination is :denied(_) { @cant_read_target() }
+  if destination is :nowhere(_) { @is_target = false }
   :found(path) = destination else return none
 
   target = world.node(path)
@@ -89,7 +94,7 @@ fn visit(edit found: List<Spot>, world: World, take spot: Spot, take place: Plac
 
   if spot.source.kind() == "link" {
     destination = world.resolve(place.source else "")
-    if destination is not :denied { spot.dangles = destination is :nowhere }
+    if destination is not :denied(_) { spot.dangles = destination is :nowhere(_) }
   }
 
   if spot.source.kind() == "link" and spot.copied is :shown(_) and spot.copied.kind() != "link" {
@@ -205,6 +210,10 @@ fn Spot.judge_sharing(self, all: [Spot]) -> Judgment {
 
 fn Spot.judge_kinds(self) -> Judgment {
   (was, now) = (@source.kind(), @copied.kind())
+  if @leads_here {
+    return :changed(["link became the {now} that it leads {if now == "folder" { "into" } else { "to" }}"])
+  }
+
   if @is_target == true {
     return :changed(["link became a {now} that matches its target"])
   }

@@ -155,6 +155,38 @@ test "the report is true of any mix of damage" (seed: u64, damages: List<Damage>
   check_report_on(damaged(seed, damages, share, spared))
 }
 
+// Places for a link in s to lead to, which are on the way to c/l, below it, or easily taken for it.
+const places: List<(Text, worlds.Shape)> = [
+  ("s", :folder),
+  ("c", :folder),
+  ("c/ll", :file("text")),
+  ("out", :folder),
+  ("out/l", :file("text")),
+  ("out/via", :link("../c")),
+  ("out/hop", :link("via/l")),
+  ("c/l/d", :folder),
+  ("c/l/d/l", :file("text")),
+  ("c/l/away", :link("../../out/l")),
+]
+
+test "wherever a replaced link leads, it's listed only if copying it would destroy nothing" {
+  set_time_limit(120s)
+  substitute = each(worlds.Shape.file("text"), :folder, :pipe)
+  start = each("../c/l", "../out/via/l", "../out/hop", "../c/ll", "../out/l", "../out/twin", "../c")
+  target = start + each("", "/.", "/d", "/d/l", "/d/..", "/gone", "/away", "/../ll")
+  locked = each("", "out", "c/l", "c/l/d")
+
+  var world = World {}
+  for (path, shape) in places[..2] + [("s/l", :link(target)), ("c/l", substitute)] + places[2..] {
+    if path.starts_with("c/l/") and substitute is not :folder { continue }
+    mode = if path == locked { 0 } else { 0o755 }
+    world.add(path, worlds.Node { shape, mode, nanos: 0, inode: 0 })
+  }
+
+  if substitute is :file(_) { world.nodes["out/twin"] = world.node("c/l") }
+  check_report_on(world)
+}
+
 // The fake disk can't hold a device.
 test "a device's contents are its numbers" {
   null = Entry { ..samples.entry(:char_device), device_numbers: (1, 3) }

@@ -97,6 +97,9 @@ fn read_kinds(predicate: Str, spot: Spot) -> Reading {
     else => panic("expected a way to replace a link")
   }
 
+  // A link that leads to what replaced it can count against a cause, but never for one.
+  if spot.leads_here and answer == true { return reading("kinds", false, true) }
+
   is_still_link = spot.source.kind() == "link" and spot.copied.kind() == "link"
   is_lost = spot.source.kind() == "link" and spot.copied is :absent and not spot.is_in_lone_folder
   reading("kinds", is_still_link or is_lost or answer is not none, answer == true)

@@ -45,22 +45,23 @@ pub fn World.names_in(self, folder: Str) -> List<Text> {
   names
 }
 
-pub type Destination = found(Text) | nowhere | denied
+// Each case has the last entry that was reached.
+pub type Destination = found(Text) | nowhere(Text) | denied(Text)
 
 // Follows a path as the kernel would. No world has a loop of links, or what an absolute one names.
 pub fn World.resolve(self, path: Str) -> Destination {
   var here = ""
   for name in path.split('/') {
-    if here != "" and @node(here).shape is not :folder { return :nowhere }
-    if here != "" and not @node(here).can_be_searched() { return :denied }
+    if here != "" and @node(here).shape is not :folder { return :nowhere(here) }
+    if here != "" and not @node(here).can_be_searched() { return :denied(here) }
     if name == ".." {
       here = if here.has('/') { "{here.cut_last('/').0}" } else { "" }
     } else if name != "." {
       next = if here == "" { "{name}" } else { "{here}/{name}" }
-      node = @nodes.get(next) else return :nowhere
-      if @hidden.has(next) { return :denied }
+      node = @nodes.get(next) else return :nowhere(here)
+      if @hidden.has(next) { return :denied(here) }
       if node.shape is :link(target) {
-        if target.starts_with("/") { return :nowhere }
+        if target.starts_with("/") { return :nowhere("/") }
         destination = @resolve("{here}/{target}")
         :found(reached) = destination else return destination
         here = reached
