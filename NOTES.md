@@ -20,6 +20,7 @@
     under a cause.
 11. The list that `--list` saves has each path that's to be copied again exactly once, and no other.
 12. With `--list`, an exit of 0, 1 or 3 means that the whole list was saved.
+13. The list never has a link that leads to, or into, the entry that replaced it.
 
 ## Other rules
 - Extended attributes and ACLs aren't compared, so a copy that lost them can be "identical". Every
@@ -37,6 +38,10 @@
 - A file that matches a link's target, and also holds that target's name, supports both causes.
   Whatever replaced a link is compared with its target, so a target that can't be reached or read,
   or a loop of links, is unknown.
+- If a link leads to or into the entry that replaced it, its changed kind is a leftover: `link
+  became the file that it leads to`, likewise for a pipe and the rest, or `link became the folder
+  that it leads into`. It contradicts a cause that's false of it, and otherwise counts neither way.
+  A link that gets as far as that entry, and then dangles or is denied there, is one of these.
 - A folder counts as a link's target if the two share a name, or both are empty.
 - The two top folders are compared too, as ".". Either may be named through a link. Mounts below
   them are entered.
@@ -97,7 +102,8 @@
   unprintable bytes as `\xNN`. Times are printed in UTC.
 - A path is to be copied again if the source has an entry there, and it has a difference in any
   aspect, under a cause or not. Unknowns alone don't count. A link that was replaced by its target
-  is listed, but nothing below it is.
+  is listed, but nothing below it is. To keep rule 13, a replaced link isn't listed if a failing
+  disk or too long a path hides where it leads. One that's denied outside what replaced it is.
 - The list has each path's raw bytes, relative to SOURCE, and then a zero byte. The top is `.`. The
   paths are sorted by their bytes, so the top needn't come first.
 - FILE is replaced whole or not at all, even by an empty list. If it's a link, the file that it

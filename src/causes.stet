@@ -1,7 +1,7 @@
 // The blanket explanations, and what one pair says for or against each.
 import system { FileKind, FileTime }
 import ./conversions { Conversion }
-import ./facts { is_changed, is_kept, is_set_id }
+import ./facts { is_changed, is_kept, is_singled_out }
 import ./meanings { is_false_of, would_make }
 import ./pairs { Aspect, Entry, Mode, Pair, Replacement, Role, Tree }
 
@@ -84,7 +84,8 @@ fn exact_if(is_expected: Bool) -> Fit {
 }
 
 fn Effect.fit(self, pair: Pair) -> Fit {
-  claim (result is :exact) == (would_make(self, @aspect(), pair) and not is_set_id(@aspect(), pair))
+  claim (result is :exact)
+    == (would_make(self, @aspect(), pair) and not is_singled_out(@aspect(), pair))
   claim (result is :contrary) == is_false_of(self, @aspect(), pair)
 
   if self is :left_out { return fit_of_absence(pair, :copied) }
@@ -136,6 +137,8 @@ fn fit_of_absence(pair: Pair, absent_from: Tree) -> Fit {
 }
 
 fn fit_of_replacement(pair: Pair, is_expected: Bool?) -> Fit {
+  // Nothing was copied if the link leads to what replaced it, and the user has to see that.
+  if is_expected == true and pair.replacement.lead is :here { return :silent }
   if is_expected is some(answer) { return exact_if(answer) }
   if pair.source.has_kind(:link) and pair.copied.has_kind(:link) { :contrary } else { :silent }
 }
@@ -157,7 +160,7 @@ pub fn Cause.explains(self, pair: Pair) -> Bool {
     == (is_changed(aspect, pair)
       and @scope.covers(pair)
       and would_make(@effect, aspect, pair)
-      and not is_set_id(aspect, pair))
+      and not is_singled_out(aspect, pair))
 
   pair.differs(@effect.aspect()) and @scope.covers(pair) and @effect.fit(pair) is :exact
 }
@@ -195,13 +198,16 @@ pub proof fn kept_time_speaks_up(earliest: FileTime, latest: FileTime, pair: Pai
 }
 
 // "Every link was replaced" overlooks no link. Whatever became of one, it either supports that or
-// counts against it, unless that couldn't be found out or it went with its folder.
+// counts against it, unless that couldn't be found out, it went with its folder, or it leads to
+// what replaced it.
 pub proof fn every_link_is_counted(effect: Effect, pair: Pair) {
   require effect is :link_followed | :link_stored_as_text
   require pair.source.has_kind(:link) and not pair.is_in_lone_folder
   require pair.copied is not :unreadable
   require if pair.copied is :present(copied) and copied.kind != :link {
-    pair.replacement.is_target is not none and pair.replacement.holds_name is not none
+    pair.replacement.is_target is not none
+      and pair.replacement.holds_name is not none
+      and pair.replacement.lead is not :here
   }
 
   require if pair.copied.has_kind(:link) { pair.replacement == Replacement {} }

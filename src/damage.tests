@@ -191,10 +191,13 @@ fn Copier.move_some(edit self) {
     below = folder.strip_prefix("c") else continue
     is_in_both = [folder, "s{below}"].all(path => @world.nodes.get(path)?.shape == :folder)
     if not is_in_both { continue }
-    for at, shape in [Shape.file("moved\n"), :file("too"), :folder, :pipe] {
+    for at, shape in [Shape.file("moved\n"), :file("too"), :folder] {
       if not @does(:move_entries) { continue }
       @add_new("{folder}/moved{at}", shape)
-      @add_new("s{below}/moved{at}", :link("{"../".repeat(below.count("/") + 1)}{folder}/moved{at}"))
+      @add_new(
+        "s{below}/moved{at}",
+        :link("{"../".repeat(below.count("/") + 1)}{folder}/moved{at}"),
+      )
     }
   }
 }

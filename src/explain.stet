@@ -115,3 +115,15 @@ pub proof fn set_id_file_is_left_over(explanation: Explanation, pairs: [Pair], a
   claim every finding in explanation.findings { not finding.explained.has(at) }
   claim explanation.leftovers.has(at)
 }
+
+// A link that leads to what replaced it is never passed off as one that was copied.
+pub proof fn link_to_its_replacement_is_left_over(
+  explanation: Explanation,
+  pairs: [Pair],
+  at: Size,
+) {
+  require is_full_account(explanation, pairs) and explanation.aspect is :kinds and at < pairs.size
+  require pairs[at].replacement.lead is :here and pairs[at].differs(:kinds)
+  claim every finding in explanation.findings { not finding.explained.has(at) }
+  claim explanation.leftovers.has(at)
+}

@@ -57,13 +57,18 @@ pub spec fn is_changed(aspect: Aspect, pair: Pair) -> Bool {
 }
 
 // Whether the copy is a file that runs as its owner, or as its group, whichever the aspect is.
-pub spec fn is_set_id(aspect: Aspect, pair: Pair) -> Bool {
+spec fn is_set_id(aspect: Aspect, pair: Pair) -> Bool {
   :present(copied) = pair.copied else return false
   copied.kind == :file and match aspect {
     :owners => (copied.mode & 0o4000) != 0
     :groups => (copied.mode & 0o2000) != 0
     else => false
   }
+}
+
+// Whether a difference in this aspect is for the user to see, whatever cause would have made it.
+pub spec fn is_singled_out(aspect: Aspect, pair: Pair) -> Bool {
+  is_set_id(aspect, pair) or (aspect is :kinds and pair.replacement.lead is :here)
 }
 
 // Whether emptying the source's folder here would empty the copy's. What replaced a link is left

@@ -1,6 +1,6 @@
-// Finds out whether what the copy has in place of a link is that link's target, and which links
-// dangle. This is the only module that follows a link, and the target may be outside the source, as
-// it was for the copying tool.
+// Finds out whether what the copy has in place of a link is that link's target, whether the link
+// leads to it, and which links dangle. This is the only module that follows a tree's links, and the
+// target may be outside the source, as it was for the copying tool.
 import file_details
 import io
 import system
@@ -8,6 +8,10 @@ import ./contents { Input }
 import ./entries { reading }
 import ./memo { Memo }
 import ./pairs { Entry, Pair }
+import ./places
+
+// Linux takes more links than this on one path for a loop.
+const max_links = 40
 
 // A path that leads through the links at and above `below`. `Path.any_links` wouldn't do, since it
 // keeps a path inside its folder if a name has two dots next to a backslash.
@@ -16,14 +20,72 @@ pub fn path_through(source_top: Path, below: Str) -> Path {
   system.any_path(path.display())
 }
 
-// What the copy has in a link's place.
-pub data Substitute { folder: read io.Folder, name: Str, entry: Entry }
+// Returns the real path of what a path leads to. If a name on the way is missing or can't be looked
+// up, it's that of the last entry before it. A loop of links has none.
+fn last_reached(start: Str) -> Text? {
+  io.real_path(system.any_path(start)) catch _ {
+    io.real_path(system.any_path(try follow_by_name(start)))
+  }
+}
+
+fn names_last_first(path: Str) -> List<Text> {
+  path.split('/').filter(name => name is not "" | ".").map(name => "{name}").reversed()
+}
+
+// Follows a path a name at a time, and returns a path to where that ends.
+fn follow_by_name(start: Str) -> Text? {
+  var reached: Text = if start.starts_with("/") { "/" } else { "." }
+  var names_left = names_last_first(start), links = 0
+  while names_left.pop() is some(name) {
+    next = system.any_path("{reached.trim_suffix("/")}/{name}")
+    found = file_details.metadata(next, false) catch io.Error { reason: :denied, .. } { break }
+    if found is none { break }
+    if found?.kind != :link {
+      reached = next.display()
+      continue
+    }
+
+    links += 1
+    if links > max_links { return none }
+
+    // A link in /proc may be there, and yet not be readable.
+    target = system.decode_file_name(
+      file_details.link_target(next)
+    ) catch io.Error { reason: :denied, .. } {
+      break
+    }
+
+    if target.starts_with("/") { reached = "/" }
+    names_left.append(names_last_first(target))
+  }
+
+  reached
+}
+
+// What the copy has in a link's place, and the target that the link names.
+pub data Substitute { folder: read io.Folder, name: Str, entry: Entry, link_target: List<u8> }
 
 // Some tools store a link as a file that holds the target's name.
 fn Substitute.holds_text(self, text: [u8]) -> Bool {
   @entry.kind is :file
     and @entry.size == text.size
     and reading(:copied, () => @folder.read(@name, text.size)) == text
+}
+
+// Whether the link at `path` leads to this very entry, or below it. Another name for the same file
+// doesn't count, since the file would outlive this one.
+fn Substitute.is_reached_by(self, path: Path) -> Bool {
+  // An absolute target can be followed even if the link's own path is too long.
+  target = system.decode_file_name(@link_target)
+  reached =
+    last_reached(if target.starts_with("/") { target } else { path.display() }) else return false
+  places.steps(reached).any(step => {
+    step.name == @name
+      and step.is_in(
+        entries.describe(@folder).id,
+        () => places.real_path_of(@folder.handle, @folder.name),
+      )
+  })
 }
 
 // Sizes settle nothing, since a target in /proc or /sys reports a wrong one. A file that matches is
@@ -65,10 +127,9 @@ fn Substitute.matches(self, edit pair: Pair, path: Path, target: Entry, edit mem
 }
 
 // This and `check_target` each answer one question about a pair whose source is a link, or fail
-// with a Problem. This comes first, since the other may put the target in the link's place.
+// with a Problem.
 pub fn check_name(edit pair: Pair, substitute: Substitute) {
-  link = pair.source.of_kind(:link) else panic("only a link has a target's name")
-  pair.replacement.holds_name = substitute.holds_text(link.target)
+  pair.replacement.holds_name = substitute.holds_text(substitute.link_target)
 }
 
 pub fn check_target(edit pair: Pair, source_top: Path, substitute: Substitute, edit memo: Memo) {
@@ -80,6 +141,17 @@ pub fn check_target(edit pair: Pair, source_top: Path, substitute: Substitute, e
   } else {
     pair.replacement.is_target = false
   }
+}
+
+// Finds out whether the link leads to what replaced it. This comes after `check_target`.
+pub fn check_lead(edit pair: Pair, source_top: Path, substitute: Substitute) {
+  // A target that was read and is another file is elsewhere, which saves following it again.
+  if pair.source.of_kind(:file) is some(target) and target.id != substitute.entry.id { return }
+
+  pair.replacement.lead = :untold  // It stays so if the rest fails.
+  path = path_through(source_top, pair.path)
+  leads_here = reading(:source, () => substitute.is_reached_by(path))
+  pair.replacement.lead = if leads_here { :here } else { :elsewhere }
 }
 
 fn is_lost_or_followed(pair: Pair) -> Bool {

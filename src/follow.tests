@@ -1,7 +1,9 @@
 import system { FakeDisk }
 import ./causes { Cause }
+import ./mounts { Mounts }
+import ./recopy
 import ./samples
-import ./trees { level_times, make_file, make_folder, make_link, set_mode }
+import ./trees { level_times, make_file, make_folder, make_hard_link, make_link, set_mode }
 import ./walk { walk }
 
 with Fs, Disk, FileInfo, FileControl = FakeDisk.new()
@@ -98,7 +100,7 @@ test "a link's target that kept its line endings contradicts their conversion" {
 test "a device is a link's target only if it has the target's numbers" {
   null = Entry { ..samples.entry(:char_device), device_numbers: (1, 3) }
   folder = io.Folder.open_to_read(".")
-  substitute = Substitute { folder, name: "l", entry: null }
+  substitute = Substitute { folder, name: "l", entry: null, link_target: copy "target".bytes }
   var pair = samples.pair(), memo = Memo.new()
   expect substitute.matches(edit pair, "target", null, edit memo)
   zero = Entry { ..null, device_numbers: (1, 5) }
@@ -163,4 +165,36 @@ test "no link is followed if the copy kept them all" {
   for top in ["s", "c"] { make_link("{top}/l", "nowhere") }
   expect at("l").dangles is none
   expect FileInfo.stat(follow: true) never called
+}
+
+test "whichever call fails, a link to what replaced it isn't listed" {
+  make_file("c/l/a")
+  make_link("s/l", each("../c/l", "../c/l/gone"))
+  level_times()
+  for calls_before in 0..1000 {
+    Fs.failing_calls = [calls_before]
+    expect recopy.render(walk("s", "c")) == []
+    if not Fs.failing_calls.is_empty() { return }
+  }
+
+  panic("the walk never ran out of calls to fail")
+}
+
+test "a loop of links that was replaced is listed" {
+  make_link("s/l", each("l", "l/below", "/here/s/l"))
+  make_file("c/l")
+  level_times()
+  expect recopy.render(walk("s", "c")) == "l\0".bytes
+}
+
+test "a link leads to what replaced it through a second mount of the copy" {
+  make_file("c/l")
+  make_folder("mounted")
+  make_hard_link("mounted/l", "c/l")
+  make_link("s/l", "../mounted/l")
+  expect at("l").replacement.lead is :elsewhere
+
+  var twice = Mounts {}
+  for path in ["c", "mounted"] { twice.renumber(path, device: 101, inode: 2) }
+  with FileInfo = take twice { expect at("l").replacement.lead is :here }
 }

@@ -279,9 +279,10 @@ test "links to what replaced them are left over, beside others that were followe
 
       extra: List<Text> = if target == "../new/d" { [] } else { ["d/x: file is only in the copy"] }
       expect lines[6..]
-        == ["d: link became the folder that it leads into"]
-          + extra
-          + ["f: link became the file that it leads to"]
+        == extra + [
+          "d: link became the folder that it leads into",
+          "f: link became the file that it leads to",
+        ]
     },
   )
 }

@@ -211,7 +211,9 @@ fn Spot.judge_sharing(self, all: [Spot]) -> Judgment {
 fn Spot.judge_kinds(self) -> Judgment {
   (was, now) = (@source.kind(), @copied.kind())
   if @leads_here {
-    return :changed(["link became the {now} that it leads {if now == "folder" { "into" } else { "to" }}"])
+    return :changed([
+      "link became the {now} that it leads {if now == "folder" { "into" } else { "to" }}",
+    ])
   }
 
   if @is_target == true {

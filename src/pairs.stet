@@ -48,9 +48,12 @@ pub data Sharing {
   joined_to: Size? = none,
 }
 
-// What the copy has in place of a link. One file can be both of these. Each is none if the link
-// wasn't replaced, or if what would settle it couldn't be read.
-pub data Replacement { is_target: Bool? = none, holds_name: Bool? = none }
+// Whether a link leads to, or into, the very entry that replaced it.
+pub type Lead = elsewhere | here | untold
+
+// What the copy has in place of a link. One file can be both its target and that target's name.
+// Each of those is none if the link wasn't replaced, or if what would settle it couldn't be read.
+pub data Replacement { is_target: Bool? = none, holds_name: Bool? = none, lead: Lead = :elsewhere }
 
 pub data Pair {
   path: Text,  // from the top of the trees, which is itself "."

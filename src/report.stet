@@ -13,6 +13,11 @@ fn describe_side(side: Side) -> Str {
 
 fn describe_kinds(pair: Pair) -> Text {
   now = describe_side(pair.copied)
+  if pair.replacement.lead is :here {
+    preposition = if pair.copied.has_kind(:folder) { "into" } else { "to" }
+    return "link became the {now} that it leads {preposition}"
+  }
+
   match (pair.replacement.is_target, pair.replacement.holds_name) {
     (some(true), _) => "link became a {now} that matches its target"
     (_, some(true)) => "link became a file that holds its target's name"

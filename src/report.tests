@@ -169,11 +169,12 @@ const places: List<(Text, worlds.Shape)> = [
   ("c/l/away", :link("../../out/l")),
 ]
 
+// The fake disk gives a pipe the wrong real path, so pipes are left to test/real_lists.sh.
 test "wherever a replaced link leads, it's listed only if copying it would destroy nothing" {
   set_time_limit(120s)
-  substitute = each(worlds.Shape.file("text"), :folder, :pipe)
+  substitute = each(worlds.Shape.file("text"), :folder)
   start = each("../c/l", "../out/via/l", "../out/hop", "../c/ll", "../out/l", "../out/twin", "../c")
-  target = start + each("", "/.", "/d", "/d/l", "/d/..", "/gone", "/away", "/../ll")
+  target = start + each("", "/", "/.", "/d", "/d/l", "/d/..", "/gone", "/away", "/../ll")
   locked = each("", "out", "c/l", "c/l/d")
 
   var world = World {}

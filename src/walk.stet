@@ -99,12 +99,16 @@ fn Level.compare(self, edit pair: Pair, name: Str, source_top: Path, edit memo: 
     }
   }
 
-  if pair.source.has_kind(:link) and pair.copied is :present(entry) and entry.kind is not :link {
-    substitute = Substitute { folder: @folder(:copied), name, entry }
+  if pair.source.of_kind(:link) is some(link)
+      and pair.copied is :present(entry)
+      and entry.kind is not :link {
+    substitute = Substitute { folder: @folder(:copied), name, entry, link_target: link.target }
     follow.check_name(edit pair, substitute) catch problem { note(edit pair, problem) }
     follow.check_target(edit pair, source_top, substitute, edit memo) catch problem {
       note(edit pair, problem)
     }
+
+    follow.check_lead(edit pair, source_top, substitute) catch problem { note(edit pair, problem) }
   }
 
   // Files that don't match haven't been read to their ends, and a bad block may be why they don't.

@@ -56,7 +56,7 @@ pub fn World.resolve(self, path: Str) -> Destination {
     if here != "" and not @node(here).can_be_searched() { return :denied(here) }
     if name == ".." {
       here = if here.has('/') { "{here.cut_last('/').0}" } else { "" }
-    } else if name != "." {
+    } else if name is not "" | "." {
       next = if here == "" { "{name}" } else { "{here}/{name}" }
       node = @nodes.get(next) else return :nowhere(here)
       if @hidden.has(next) { return :denied(here) }

@@ -58,3 +58,21 @@ tar -C old --null --no-recursion -T "$PWD/todo" --format=posix -cf archive
 tar -C new --delay-directory-restore -xpf archive
 check 0 todo
 [ ! -s todo ]
+
+# What was moved to the copy, with a link to it left behind, outlives copying from the list.
+mkdir new/moved-folder
+mkfifo new/moved-pipe
+echo precious > new/moved-file
+for kind in file folder pipe; do ln -s ../new/moved-$kind old; done
+touch -r old new
+check 1 todo
+[ ! -s todo ]
+grep -qx '  moved-pipe: link became the pipe that it leads to' out
+tar -C old --null --no-recursion -T "$PWD/todo" -cf - | tar -C new -xpf -
+[ "$(cat new/moved-file)" = precious ]
+
+# A link into /proc leads elsewhere, though it has no real path.
+ln -s /dev/stdin old/stream
+touch -r old new/stream new
+true | check 1 todo
+printf 'stream\0' | cmp - todo
