@@ -1,5 +1,5 @@
 // These tests run the real main on a simulated machine.
-import file_details
+import sim
 import system
 import server/scenarios {
   CommandResult, check_all_or_nothing, check_concurrent, main_host, read_file, read_file_bytes,
@@ -7,6 +7,7 @@ import server/scenarios {
 }
 import ./trees {
   level_times, make_file, make_folder, make_hard_link, make_link, set_mode, set_owner, set_time,
+  switch_link,
 }
 
 fn with_trees(scene: fn()) {
@@ -246,7 +247,7 @@ test "a link to the file that replaced it isn't listed" with scenarios {
   with_old_and_new(
     () => {
       make_file("new/f")
-      file_details.make_symlink("new", "via")
+      make_link("via", "new")
       make_link("old/f", each("../new/f", "/here/new/f", "../via/f"))
     },
     () => {
@@ -298,6 +299,42 @@ test "a link to another path in the copy is listed" with scenarios {
       expect_list("l\0", 1)
       expect below_table(run_command("old new").stdout)
         == ["Leftovers (1)", "l: link became a file that matches its target"]
+    },
+  )
+}
+
+// Runs a command, and has `meddle` run just before its nth file operation. It also returns whether
+// the command got that far.
+fn run_meddled(arguments: Str, n: Int, meddle: concurrent fn()) -> (CommandResult, Bool) {
+  (run, meddled) = sim.pause_at_file_operation(
+    n,
+    1m,
+    () => run_command(arguments),
+    _ => main_host().run_function(meddle),
+  )
+  (run, meddled is not none)
+}
+
+test "a link that's switched during the run doesn't lead the list into a tree" with scenarios {
+  tree = each("old", "new")
+  (first, second) = each(("out", tree), (tree, "out"))
+  operation = each(1..=80)
+  with_old_and_new(
+    () => {
+      make_file("old/a")
+      make_folder("out")
+      make_link("sw", first)
+    },
+    () => {
+      (run, was_switched) =
+        run_meddled("--list sw/q old new", operation, () => switch_link("sw", second))
+      if operation == 80 { expect not was_switched }  // So no operation was left out.
+      expect read_file("{tree}/q") is none
+      if run.exit_code == 1 or (first == "out" and not was_switched) {
+        expect (run.exit_code, read_file("out/q")) == (1, "a\0")
+      } else {
+        expect run.exit_code == 2 and run.stderr.starts_with("faithful: the list wasn't saved: ")
+      }
     },
   )
 }

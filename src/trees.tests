@@ -8,7 +8,9 @@ fn here() -> io.Folder { io.Folder.open_to_edit(".") }
 
 pub fn make_folder(path: Str) { here().make_folders(path, durable: false) }
 
-fn make_parent(path: Str) { make_folder(path.cut_last('/').0) }
+fn make_parent(path: Str) {
+  if path.cut_last('/') is (parent, some(_)) { make_folder(parent) }
+}
 
 pub fn make_file(path: Str, bytes: [u8] = "text") {
   make_parent(path)
@@ -20,6 +22,11 @@ pub fn make_link(path: Str, target: Str) {
   here().with_parent(path, (folder, name) => {
     expect FileControl.any_link_in(target, folder.handle, system.raw_name_bytes(name)) is :done
   })
+}
+
+pub fn switch_link(path: Str, target: Str) {
+  here().remove(path, durable: false)
+  make_link(path, target)
 }
 
 pub fn make_pipe(path: Str) {
