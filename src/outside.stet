@@ -24,6 +24,10 @@ pub fn save(file: Path, bytes: [u8], source_top: Path, copied_top: Path, pairs: 
       and io.is_within(path, copied_top) returned false
   }
 
+  // A path may lead somewhere else each time it's followed. So none is written to, unless it's a
+  // name such as /dev/null, whose links are the system's own.
+  claim before io.save(path, _, _) { path.parent()?.display() is some("/dev" | "/dev/fd") }
+
   claim if succeeds {
     any io.save(_, saved, is_durable) returned _ { saved == bytes and is_durable }
   }
