@@ -1,9 +1,5 @@
 # Notes
 
-## Open questions
-- **Should `--list` be able to save FILE inside SOURCE or COPY?** That would break rule 6, so today
-  such a FILE isn't saved, and the exit is 2.
-
 ## Rules that must always hold
 1. A copy is called identical only if nothing that's compared differs.
 2. Anything that can't be read, on either side, is reported as unknown, and then the copy isn't
@@ -11,7 +7,7 @@
 3. Every difference appears exactly once: under one cause, or among the leftovers.
 4. A cause is never blamed for a difference that it wouldn't have made.
 5. A cause is shown with the true number of entries that contradict it.
-6. Nothing is ever written to either tree.
+6. Nothing is ever written to either tree, even if a link on the way to FILE changes during the run.
 7. A copy is never called identical because a folder was compared with itself.
 8. A faithful copy is identical wherever its links lead. Asking whether a link dangles never adds an
    unknown, or changes the table or the verdict.
@@ -109,5 +105,8 @@
 - FILE is replaced whole or not at all, even by an empty list. If it's a link, the file that it
   leads to is replaced. A pipe is refused. If SOURCE or COPY is refused, FILE is left as it was.
 - The list is saved after the report is printed, and each is tried even if the other fails.
-- FILE isn't saved if it leads into either tree, or if that can't be told, as when a folder above
-  SOURCE can't be searched. What a link in a tree leads to outside it isn't part of that tree.
+- A FILE inside SOURCE or COPY is refused, and the exit is 2. So is one for which that can't be
+  told, as when a folder above SOURCE can't be searched, or /proc isn't mounted. What a link in a
+  tree leads to outside it isn't part of that tree.
+- A FILE such as `/dev/null`, a terminal or `/dev/fd/3` is written in place, unless it's another
+  name for a tree's file. A name below a descriptor, such as `/dev/fd/3/todo`, is refused.

@@ -1,4 +1,5 @@
 // These tests run the real main on a simulated machine.
+import file_details
 import sim
 import system
 import server/scenarios {
@@ -335,6 +336,42 @@ test "a link that's switched during the run doesn't lead the list into a tree" w
       } else {
         expect run.exit_code == 2 and run.stderr.starts_with("faithful: the list wasn't saved: ")
       }
+    },
+  )
+}
+
+// When each of the source's folders last changed. Even a file that came and went would show.
+fn change_times() -> List<system.FileTime?> {
+  folders: List<Path> = ["old", "old/d", "old/d/inner"]
+  main_host().run_function(() => folders.map(path => file_details.metadata(path, false)?.changed))
+}
+
+test "whichever link changes, and whenever, nothing is made in a tree" with scenarios {
+  (file, link, target) = each(
+    ("out/q", "out/q", "../old/q"),
+    ("last", "last", "old/q"),
+    ("last", "sw", "old"),
+    ("sw/q", "sw", "old/d/inner"),
+    ("sw/../q", "sw", "old/d"),
+    ("/dev/../here/sw/q", "sw", "old"),
+    ("old/d/inner/q", "top", "out"),
+  )
+
+  operation = each(20..=100)  // The tops have been opened by then.
+  with_old_and_new(
+    () => {
+      make_folder("old/d/inner")
+      make_file("out/q")
+      for (path, to) in [("sw", "out"), ("last", "sw/q"), ("top", "old")] { make_link(path, to) }
+    },
+    () => {
+      main_host().run_function(() => set_mode("old/d", 0o300))  // The walk can't go in.
+      before = change_times()
+      (run, was_switched) =
+        run_meddled("--list {file} top new", operation, () => switch_link(link, target))
+      if operation == 100 { expect not was_switched }
+      expect change_times() == before
+      expect run.exit_code == if run.stderr == "" { 1 } else { 2 }
     },
   )
 }

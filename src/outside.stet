@@ -1,35 +1,65 @@
-// Saves a file, but never in either tree. This is the only module that writes one.
+// Saves a file, but never in either tree. This is the only way that the program writes one.
 import file_details
 import io
+import system
 import ./entries
 import ./pairs { FileId, Pair, Tree }
+import ./places
+import ./slots { Slot }
 
 // Saving the file would have changed this tree.
 pub data InTree { tree: Tree }
 
-// Whether the walk met this folder in a tree. What's behind a source's link may be anywhere.
-fn has_folder(pairs: [Pair], tree: Tree, id: FileId) -> Bool {
+// Whether the walk met this entry in a tree. What's behind a source's link may be anywhere.
+fn was_met(pairs: [Pair], tree: Tree, id: FileId) -> Bool {
   pairs.any(pair => {
     is_borrowed = tree is :source and (pair.is_followed_link() or pair.is_behind_link)
-    not is_borrowed and pair.side(tree).of_kind(:folder)?.id == id
+    not is_borrowed and pair.side(tree) is :present(entry) and entry.id == id
   })
+}
+
+// Whether the slot is in a folder that the walk met, as a second mount of one is, or anywhere below
+// the top. That's the top that was walked, wherever its path leads by now.
+fn is_in_tree(slot: Slot, tree: Tree, top: Path, pairs: [Pair]) -> Bool {
+  if was_met(pairs, tree, entries.describe(slot.folder).id) { return true }
+
+  top_id = match pairs[0].side(tree) {
+    :present(entry) => entry.id
+    :absent | :unreadable => entries.resolve(top)?.id else fail io.error(top, :missing)
+  }
+
+  folder = places.real_path_of(slot.folder, slot.path.display())
+  places.steps("{folder}/{system.decode_file_name(slot.name)}")
+    .any(step => step.is_in(top_id, () => io.real_path(top)))
+}
+
+// Whether this is where `file` was found to lead, and was then outside both tops.
+spec fn is_checked(path: Path, file: Path, source_top: Path, copied_top: Path) -> Bool {
+  file_details.resolve_link(file) returned path
+    and io.is_within(path, source_top) returned false
+    and io.is_within(path, copied_top) returned false
 }
 
 // `pairs` is what the walk of the two tops found. It fails if it can't tell where the file is.
 pub fn save(file: Path, bytes: [u8], source_top: Path, copied_top: Path, pairs: [Pair]) {
-  claim never uses files except [files.read, io.save]
-  claim before io.save(path, _, _) {
-    file_details.resolve_link(file) returned path
-      and io.is_within(path, source_top) returned false
-      and io.is_within(path, copied_top) returned false
-  }
+  claim never uses files except [files.read, io.save, Slot.open, Slot.save]
+  claim before io.save(path, _, _) { is_checked(path, file, source_top, copied_top) }
+  claim before Slot.open(path) { is_checked(path, file, source_top, copied_top) }
 
   // A path may lead somewhere else each time it's followed. So none is written to, unless it's a
   // name such as /dev/null, whose links are the system's own.
-  claim before io.save(path, _, _) { path.parent()?.display() is some("/dev" | "/dev/fd") }
+  claim before io.save(path, _, _) {
+    path.parent()?.display() is some("/dev" | "/dev/fd" | "/dev/pts")
+  }
+
+  claim before Slot.save(slot, _) {
+    is_in_tree(slot, :source, source_top, pairs) returned false
+      and is_in_tree(slot, :copied, copied_top, pairs) returned false
+  }
 
   claim if succeeds {
-    any io.save(_, saved, is_durable) returned _ { saved == bytes and is_durable }
+    any Slot.save(_, saved) returned _ { saved == bytes }
+      or any io.save(_, saved, is_durable) returned _ { saved == bytes and is_durable }
   }
 
   // A save follows a link even if it dangles, and `is_within` doesn't.
@@ -37,12 +67,19 @@ pub fn save(file: Path, bytes: [u8], source_top: Path, copied_top: Path, pairs: 
   if io.is_within(target, source_top) { fail InTree { tree: :source } }
   if io.is_within(target, copied_top) { fail InTree { tree: :copied } }
 
-  // A folder that's mounted in two places has two paths, so its numbers are compared too.
-  if entries.resolve(target.parent() else ".") is some(folder) {
-    for tree in Tree.all {
-      if has_folder(pairs, tree, folder.id) { fail InTree { tree } }
+  // A device or a descriptor is written in place, so it mustn't be another name for a tree's file.
+  if target.parent()?.display() is some("/dev" | "/dev/fd" | "/dev/pts") {
+    if entries.resolve(target) is some(entry) {
+      for tree in Tree.all {
+        if was_met(pairs, tree, entry.id) { fail InTree { tree } }
+      }
     }
+
+    return io.save(target, bytes)
   }
 
-  io.save(target, bytes)
+  slot = Slot.open(target)
+  if is_in_tree(slot, :source, source_top, pairs) { fail InTree { tree: :source } }
+  if is_in_tree(slot, :copied, copied_top, pairs) { fail InTree { tree: :copied } }
+  slot.save(bytes)
 }

@@ -71,3 +71,25 @@ test "a tree's file is left alone when another of its names is replaced" {
   save_as("out/twin")
   expect (io.read_text("out/twin"), io.read_text("s/d/a")) == ("list", "text")
 }
+
+test "a file is saved in a folder that can't be listed or synced" {
+  make_twins()
+  if each(false, true) { set_mode("out", 0o300) } else { Fs.can_sync_folders = false }
+  save_as("out/todo")
+  expect io.read_text("out/todo") == "list"
+}
+
+test "a file that was saved outlives a power cut" {
+  make_twins()
+  io.sync_tree(".")
+  save_as("out/a")
+  Disk.restart(each(0..10))
+  expect io.read_text("out/a") == "list"
+}
+
+test "a save that fails leaves no draft" {
+  make_twins()
+  Fs.free_bytes = 0
+  expect save_as("out/a") fails io.Error { reason: :full, .. }
+  expect io.list_names("out") == ["a"]
+}

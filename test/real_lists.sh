@@ -24,6 +24,7 @@ ln -s lists/linked linked
 ln -s old/kept shortcut
 ln -s new/./todo dangling
 ln old/Z twin
+ln old/Z triplet
 mkfifo pipe
 
 for file in todo "$PWD/lists/todo" linked old/far twin; do
@@ -40,10 +41,17 @@ for file in old/Z new/todo shortcut/todo shortcut/../todo dangling; do
   check 2 "$file"
   grep -q "the list wasn't saved: FILE is inside the" errors
 done
-for file in nowhere/todo lists pipe /dev/full; do
+for file in nowhere/todo nowhere/ lists pipe /dev/full; do
   check 2 "$file"
   grep -q "the list wasn't saved" errors
 done
+
+# A descriptor is written in place, unless that's another name for a tree's file.
+check 1 /dev/null
+check 1 /dev/fd/3 3> by-number
+has_list by-number
+check 2 /dev/fd/3 3>> triplet
+grep -q "the list wasn't saved: FILE is inside the source" errors
 snapshot | diff before -
 
 # A report that was lost is no verdict, but the list is still saved.
