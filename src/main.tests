@@ -1,10 +1,11 @@
 // These tests run the real main on a simulated machine.
 import file_details
+import io
 import sim
 import system
 import server/scenarios {
   CommandResult, check_all_or_nothing, check_concurrent, main_host, read_file, read_file_bytes,
-  run_command, set_disk_fault, write_file,
+  run_command, set_disk_fault, start_command, wait, write_file,
 }
 import ./trees {
   level_times, make_file, make_folder, make_hard_link, make_link, set_mode, set_owner, set_time,
@@ -372,6 +373,36 @@ test "whichever link changes, and whenever, nothing is made in a tree" with scen
       if operation == 100 { expect not was_switched }
       expect change_times() == before
       expect run.exit_code == if run.stderr == "" { 1 } else { 2 }
+    },
+  )
+}
+
+// Holds a run up at old/a/big, when it has looked up all that's in the tops, for `meddle` to run.
+fn run_held_up(meddle: fn()) -> CommandResult {
+  set_disk_fault(:stalled("old/a/big"))
+  process = start_command("--list todo old new")
+  wait(1s)
+  main_host().run_function(meddle)
+  set_disk_fault(:ok)
+  exit_code = process.wait_for_exit(1m) else panic("the run never ended")
+  CommandResult { exit_code, stdout: process.stdout(), stderr: process.stderr() }
+}
+
+test "a passing file doesn't hide a lost one" with scenarios {
+  with_old_and_new(
+    () => {
+      make_in_both(["a/big"])
+      make_file("old/z/sub/lost")
+      make_folder("new/z/sub")
+    },
+    () => {
+      run = run_held_up(() => {
+        make_file("old/z/tmp")
+        io.remove("old/z/tmp")
+      })
+
+      expect run == run_command("old new") and run.exit_code == 1
+      expect read_file("todo") == "z\0z/sub/lost\0"
     },
   )
 }
