@@ -406,3 +406,80 @@ test "a passing file doesn't hide a lost one" with scenarios {
     },
   )
 }
+
+// Folders that a run reaches after a/big.
+table Later        | path: Str {
+  in_source        | "old/z"
+  in_copy          | "new/z"
+  deeper           | "old/z/sub"
+  missing          | "old/missing"
+  extra            | "new/extra"
+  link_target      | "out"
+  in_place_of_link | "new/l"
+}
+
+fn make_later_folders() {
+  make_in_both(["a/big"])
+  for folder in Later.all {
+    for name in ["kept", "spare"] { make_file("{folder.path}/{name}") }
+  }
+
+  make_link("old/l", "../out")
+}
+
+type Change = add_file | remove_file | add_folder | set_mode | set_owner | set_time
+
+test "folders that change before their turn are compared as they are then" (
+  changes: List<(Later, Change)>,
+) with scenarios {
+  with_old_and_new(
+    () => make_later_folders(),
+    () => {
+      run = run_held_up(() => {
+        for (folder, change) in changes {
+          match change {
+            :add_file => make_file("{folder.path}/added")
+            :remove_file => io.Folder.open_to_edit(".").remove("{folder.path}/spare")
+            :add_folder => make_file("{folder.path}/more/added")
+            :set_mode => set_mode(folder.path, 0o700)
+            :set_owner => set_owner(folder.path, 1001, 50)
+            :set_time => set_time(folder.path, 60)
+          }
+        }
+      })
+
+      expect run == run_command("--list again old new") and read_file("todo") == read_file("again")
+    },
+  )
+}
+
+test "so is one that's locked or unlocked before its turn" with scenarios {
+  (folder, (before, after)) = (each("old/z", "new/z"), each((0o755, 0), (0, 0o755)))
+  with_old_and_new(
+    () => make_later_folders(),
+    () => {
+      main_host().run_function(() => set_mode(folder, before))
+      expect run_held_up(() => set_mode(folder, after)) == run_command("old new")
+    },
+  )
+}
+
+test "a folder that has vanished or been replaced by its turn is unknown" with scenarios {
+  (folder, tree) = each(("old/z", "source"), ("new/z", "copy"))
+  successor = each("nothing", "folder", "file", "link")
+  with_old_and_new(
+    () => make_later_folders(),
+    () => {
+      run = run_held_up(() => {
+        io.Folder.open_to_edit(".").rename(folder, "away")
+        if successor == "folder" { make_file("{folder}/other") }
+        if successor == "file" { make_file(folder) }
+        if successor == "link" { make_link(folder, "../away") }
+      })
+
+      [line] = below_table(run.stdout).filter(text => text.starts_with("z"))
+        else panic("expected one line")
+      expect line.starts_with("z: can't read the folder in the {tree}: ")
+    },
+  )
+}
