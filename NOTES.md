@@ -46,6 +46,8 @@
 - Sharing is compared among the names that are in both trees with the same kind. Hard links from
   outside a tree don't count, and nor do names below a link that was replaced by its target.
 - An entry that changes or vanishes while it's being read is unknown.
+- A folder that changed before its turn came is compared as it is then, and is entered. One that has
+  vanished, has been replaced by another entry, or changes while its names are read is unknown.
 - A folder that can't be both listed and searched counts as one unknown in every aspect, and nothing
   below it is reported from either tree. So does a folder in place of a link whose target can't be
   read, and an entry that can't be looked up at all.

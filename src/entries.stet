@@ -2,7 +2,8 @@
 // swapped during the run can't lead elsewhere, and a path can be of any length.
 import file_details { Opened }
 import io
-import unix { Metadata }
+import system { FileTime }
+import unix { FileInfo, Metadata }
 import ./pairs { Entry, FileId, Problem, Tree }
 
 // Runs a step that reads one tree, and turns its failure into a Problem.
@@ -52,6 +53,40 @@ pub fn look_up(folder: io.Folder, name: Str) -> Entry {
 // Fails unless what was read from the file so far belongs with `entry`.
 pub fn check_unchanged(file: io.File, entry: Entry) {
   if describe(file) != entry { fail file.error(:changed) }
+}
+
+// How a folder is reached. Only a path's links are followed.
+pub type Location = path(Path) | name_in(read io.Folder, Str)
+
+pub fn Location.open(self) -> io.Folder {
+  match self {
+    :path(path) => io.Folder.open_to_read(path)
+    :name_in(parent, name) => parent.subfolder(name)
+  }
+}
+
+// It's false if the folder is locked, or the disk doesn't record when it was made.
+fn Location.was_made_after(self, time: FileTime) -> Bool {
+  folder = @open() catch io.Error { reason: :denied, .. } { return false }
+  match FileInfo.id_of(folder.handle) {
+    :ok(identity) => identity.created is some(nanos) and FileTime.from_nanos(nanos) > time
+    :unsupported => false
+    :failed(reason) => fail folder.error("", reason)
+  }
+}
+
+// Describes a folder as it is now, unless it has vanished or another entry has taken its place.
+pub fn Location.look_again(self, earlier: Entry) -> Entry? {
+  now = match self {
+    :path(path) => describe(@open()) catch io.Error { reason: :denied, .. } { try resolve(path) }
+    :name_in(parent, name) => entry_of(try file_details.metadata_in(parent, name))
+  }
+
+  if now.kind is not :folder or now.id != earlier.id { return none }
+
+  // A folder that's made in another's place is often given the same inode number.
+  if now != earlier and @was_made_after(earlier.changed) { return none }
+  now
 }
 
 pub data Listing { folder: io.Folder, names: Set<Text> }

@@ -13,7 +13,7 @@ test "a name that has gone since its folder was listed is unknown, and not missi
   expect look_up(source(), "gone") fails io.Error { reason: :changed, .. }
 }
 
-test "a folder that has changed since it was looked up is unknown" {
+test "a folder that changes once its turn has come is unknown" {
   top = source()
   entry = look_up(top, "d")
   expect list(top.subfolder("d"), entry).names.keys() == ["a"]
@@ -50,4 +50,14 @@ test "a device is described by both its numbers" {
   }
 
   expect entry_of(metadata).device_numbers == (8, 1)
+}
+
+test "a folder with the same numbers is another one if it was made since" {
+  top = source()
+  earlier = look_up(top, "d")
+  make_file("s/d/b")
+  nanos_later = each(-1, 0, 1)
+  created = earlier.changed.seconds * 1_000_000_000 + earlier.changed.subsecond_nanos + nanos_later
+  FileInfo.id_of.answer_next(:ok(unix.FileIdentity { mount: 1, created }))
+  expect (Location.name_in(top, "d").look_again(earlier) is none) == (nanos_later > 0)
 }

@@ -178,7 +178,7 @@ pub fn Side.of_kind(self, kind: FileKind) -> read Entry? {
   if self is :present(entry) and entry.kind == kind { entry } else { none }
 }
 
-pub fn Pair.side(self, tree: Tree) -> read Side {
+pub fn Pair.side(self, tree: Tree) -> edit Side {
   match tree {
     :source => @source
     :copied => @copied

@@ -1,7 +1,7 @@
 // Walks both trees together, and makes a Pair for every path that's in either.
 import io
 import ./contents { Input }
-import ./entries { Listing }
+import ./entries { Listing, Location }
 import ./follow { Substitute }
 import ./memo { Memo }
 import ./pairs { Entry, Pair, Problem, Side, Tree }
@@ -34,10 +34,17 @@ fn read_side(edit pair: Pair, input: Input?, edit memo: Memo) {
   memo.check_readable(file) catch problem { note(edit pair, problem) }
 }
 
-// Lists one side of a pair, if that's a folder.
-fn list_side(edit pair: Pair, tree: Tree, open: fn() -> io.Folder fails io.Error) -> Listing? {
-  entry = try pair.side(tree).of_kind(:folder)
-  entries.list(open(), entry) catch e {
+// Lists one side of a pair, if that's a folder. It may have changed since it was looked up, so the
+// pair is brought up to date first. One that has gone or been replaced isn't, and fails to list.
+fn list_side(edit pair: Pair, tree: Tree, location: Location?) -> Listing? {
+  :present(earlier) = pair.side(tree) else return none
+  if earlier.kind is not :folder { return none }
+  folder = location else panic("an entry was found in a folder that wasn't listed")
+  {
+    entry = folder.look_again(earlier) else earlier
+    pair.side(tree) = :present(entry)
+    entries.list(folder.open(), entry)
+  } catch e {
     note(edit pair, Problem { tree, reason: e.reason })
     return none
   }
@@ -137,17 +144,21 @@ fn Level.examine(self, name: Str, source_top: Path, edit memo: Memo) -> Pair {
   pair
 }
 
+fn Level.locate(self, tree: Tree, name: Str) -> Location? {
+  listing = try @listing(tree)
+  :name_in(listing.folder, name)
+}
+
 fn Level.enter(self, edit pair: Pair, name: Str, source_top: Path) -> Level? {
   if pair.is_one_folder() { return none }
 
   source = if pair.is_followed_link() {
-    target = follow.path_through(source_top, pair.path)
-    list_side(edit pair, :source, () => io.Folder.open_to_read(target))
+    list_side(edit pair, :source, :path(follow.path_through(source_top, pair.path)))
   } else {
-    list_side(edit pair, :source, () => @folder(:source).subfolder(name))
+    list_side(edit pair, :source, @locate(:source, name))
   }
 
-  copied = list_side(edit pair, :copied, () => @folder(:copied).subfolder(name))
+  copied = list_side(edit pair, :copied, @locate(:copied, name))
   pair.is_empty_in_source = source is some(listing) and listing.names.is_empty()
   level_for(pair, source, copied)
 }
@@ -209,8 +220,8 @@ pub fn walk(source_top: Path, copied_top: Path) -> List<Pair> {
   top.copied = look_up_top(edit top, :copied, copied_top)
   if top.is_one_folder() { fail SameFolder {} }
 
-  source = list_side(edit top, :source, () => io.Folder.open_to_read(source_top))
-  copied = list_side(edit top, :copied, () => io.Folder.open_to_read(copied_top))
+  source = list_side(edit top, :source, :path(source_top))
+  copied = list_side(edit top, :copied, :path(copied_top))
   level = level_for(top, source, copied) else return [top]
 
   var state = Walk { source_top, pairs: [top], memo: Memo.new() }
