@@ -61,6 +61,12 @@ code=0
 [ "$code" = 2 ]
 has_list todo
 
+# The list never takes the report's place.
+"$PROGRAM" old new > report || true
+check 2 out
+cmp report out
+grep -q "the list wasn't saved" errors
+
 # A copying tool can read the list, and then there's nothing left to copy.
 tar -C old --null --no-recursion -T "$PWD/todo" --format=posix -cf archive
 tar -C new --delay-directory-restore -xpf archive
