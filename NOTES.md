@@ -15,7 +15,7 @@
 10. A set-user-ID file with a new owner, or a set-group-ID file with a new group, is never hidden
     under a cause.
 11. The list that `--list` saves has each path that's to be copied again exactly once, and no other.
-12. With `--list`, an exit of 0, 1 or 3 means that the whole list was saved.
+12. With `--list`, an exit of 0, 1 or 3 means that the report and the list are both whole, and apart.
 13. The list never has a link that leads to, or into, the entry that replaced it.
 
 ## Other rules
@@ -112,3 +112,5 @@
   tree leads to outside it isn't part of that tree.
 - A FILE such as `/dev/null`, a terminal or `/dev/fd/3` is written in place, unless it's another
   name for a tree's file. A name below a descriptor, such as `/dev/fd/3/todo`, is refused.
+- FILE is refused if it's the file, pipe or socket that standard output or standard error goes to,
+  by any name. A device isn't refused for that.

@@ -3,6 +3,7 @@ import cli
 import io
 import ./explain { explain }
 import ./grades
+import ./outputs
 import ./outside
 import ./pairs { Aspect, Pair }
 import ./propose { propose }
@@ -57,6 +58,8 @@ fn save_list(options: Options, pairs: [Pair]) -> Bool {
       io.Error(failure) => Log.line("faithful: the list wasn't saved: {failure}")
       outside.InTree(inside) =>
         Log.line("faithful: the list wasn't saved: FILE is inside the {inside.tree.title}")
+      outputs.InUse(used) =>
+        Log.line("faithful: the list wasn't saved: FILE is where {used.stream.title} goes")
     }
 
     return false

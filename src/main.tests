@@ -483,3 +483,28 @@ test "a folder that has vanished or been replaced by its turn is unknown" with s
     },
   )
 }
+
+test "the list isn't saved where a stream goes, even if a link is switched to there"
+    with scenarios {
+  (name, stream) = each(("stdout", "standard output"), ("stderr", "standard error"))
+  operation = each(1..=80)
+  with_old_and_new(
+    () => {
+      make_folder("out")
+      make_file("logs/q", "printed")
+      make_link("sw", "out")
+    },
+    () => {
+      // The fake disk has no such link of its own.
+      main_host().run_function(() => file_details.make_symlink("/here/logs/q", "/dev/{name}"))
+
+      (run, was_switched) =
+        run_meddled("--list sw/q old new", operation, () => switch_link("sw", "logs"))
+      if operation == 80 { expect not was_switched }
+      expect read_file("logs/q") == "printed" and run.stdout.starts_with("Verdict: identical")
+      refusal = "faithful: the list wasn't saved: FILE is where {stream} goes\n"
+      expect (run.exit_code, run.stderr)
+        == if read_file("out/q") is none { (2, refusal) } else { (0, "") }
+    },
+  )
+}

@@ -1,8 +1,10 @@
-// Saves a file, but never in either tree. This is the only way that the program writes one.
+// Saves a file, but never in either tree or over what's printed. This is the only way that the
+// program writes one.
 import file_details
 import io
 import system
 import ./entries
+import ./outputs
 import ./pairs { FileId, Pair, Tree }
 import ./places
 import ./slots { Slot }
@@ -57,10 +59,24 @@ pub fn save(file: Path, bytes: [u8], source_top: Path, copied_top: Path, pairs: 
       and is_in_tree(slot, :copied, copied_top, pairs) returned false
   }
 
+  claim before io.save(_, _, _) {
+    any file_details.metadata(path, follows) returned found {
+      path == file and follows and outputs.check_apart(found) returned _
+    }
+  }
+
+  claim before Slot.save(slot, _) {
+    any Slot.occupant(asked) returned found {
+      asked == slot and outputs.check_apart(found) returned _
+    }
+  }
+
   claim if succeeds {
     any Slot.save(_, saved) returned _ { saved == bytes }
       or any io.save(_, saved, is_durable) returned _ { saved == bytes and is_durable }
   }
+
+  outputs.check_apart(file_details.metadata(file, true))
 
   // A save follows a link even if it dangles, and `is_within` doesn't.
   target = file_details.resolve_link(file)
@@ -78,7 +94,9 @@ pub fn save(file: Path, bytes: [u8], source_top: Path, copied_top: Path, pairs: 
     return io.save(target, bytes)
   }
 
+  // A link may have changed since those checks, so they're made again on the open folder.
   slot = Slot.open(target)
+  outputs.check_apart(slot.occupant())
   if is_in_tree(slot, :source, source_top, pairs) { fail InTree { tree: :source } }
   if is_in_tree(slot, :copied, copied_top, pairs) { fail InTree { tree: :copied } }
   slot.save(bytes)

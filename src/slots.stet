@@ -2,6 +2,7 @@
 // would do, but one can't be opened on a folder that may be written and not listed.
 import io
 import system { OpenFile }
+import unix { FileInfo, Metadata }
 
 // The last name of `path`, in the folder that the rest of it led to when this was opened.
 pub type Slot {
@@ -16,6 +17,15 @@ pub fn Slot.open(path: Path) -> Slot {
   match Disk.open_to_change(:path(path)) {
     :ok(folder) => Slot { folder, name: name.bytes, path }
     :failed(reason) => fail io.error(path, reason)
+  }
+}
+
+// Describes what a save would replace, if anything.
+pub fn Slot.occupant(self) -> Metadata? {
+  match FileInfo.stat(@folder.entry(@name), false) {
+    :ok(metadata) => metadata
+    :failed(:missing) => none
+    :failed(reason) => fail io.error(@path, reason)
   }
 }
 
