@@ -623,3 +623,29 @@ test "one user's new number wins a tie with every file's" {
     "explains 3 differences, contradicted by 0 entries",
   ]
 }
+
+test "a file in place of a link whose target can't be read is unknown" {
+  (locked, text) = each(("out/a", "wrong"), ("out", "../out/a"))
+  make_file("out/a")
+  make_link("s/l", "../out/a")
+  make_file("c/l", text)
+  level_times()
+  set_mode(locked, 0)
+
+  expect [row("names"), row("kinds"), row("contents")]
+    == ["2 0 0 preserved", "1 1 0 partly preserved", "0 0 1 unknown"]
+  expect ["modes", "owners", "groups", "times"].all(title => row(title) == "1 0 1 unknown")
+  expect findings().last_items(2)
+    == ["Unknown (1)", "l: can't read the link's target in the source: access is denied"]
+  expect recopy.render(walk("s", "c")) == "l\0".bytes and exit_code() == 1
+}
+
+test "a target that's of another kind than what replaced the link adds no unknown" {
+  make_file("out/a")
+  make_link("s/l", "../out/a")
+  make_folder("c/l")
+  level_times()
+  set_mode("out/a", 0)
+  expect findings() == ["Leftovers (1)", "l: link became a folder that doesn't match its target"]
+  expect Aspect.all.all(aspect => grades.tally(walk("s", "c"), aspect).unknown == 0)
+}
