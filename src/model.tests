@@ -37,7 +37,8 @@ fn look(world: World, path: Text?) -> Seen {
 }
 
 fn Spot.cant_read(edit self, kind: Str, tree: Str) {
-  @unreadable.push_unique("{kind} in the {tree}")
+  is_target = tree == "source" and (kind == "link" or @is_target == true)
+  @unreadable.push_unique("{if is_target { "link's target" } else { kind }} in the {tree}")
   if kind != "file" and kind != "link" { @hides_entries = true }
 }
 
@@ -243,7 +244,12 @@ pub fn Spot.judge(self, aspect: Str, all: [Spot]) -> Judgment {
   if @source is :absent or @copied is :absent { return :nothing }
   (:shown(source), :shown(copied)) = (@source, @copied) else return :unknown
   if aspect == "kinds" { return @judge_kinds() }
-  if source.kind() != copied.kind() { return :nothing }
+  if source.kind() != copied.kind() {
+    // It may be the link's target, and then these would have been compared.
+    has_aspect = aspect is "modes" | "owners" | "groups" | "times" or (aspect == "contents" and copied.kind() == "file")
+    return if source.kind() == "link" and @is_target is none and has_aspect { :unknown } else { :nothing }
+  }
+
   match (aspect, source.shape, copied.shape) {
     ("contents", :file(before), :file(after)) => {
       if not source.can_be_read() or not copied.can_be_read() { return :unknown }
