@@ -33,7 +33,11 @@
   its target also has that target's mode, owner, group, time and entries compared with the copy's.
 - A file that matches a link's target, and also holds that target's name, supports both causes.
   Whatever replaced a link is compared with its target, so a target that can't be reached or read,
-  or a loop of links, is unknown.
+  or a loop of links, is unknown. The line says `can't read the link's target in the source`.
+- A link's target that's known to be of another kind than what replaced the link needn't be read, so
+  it adds no unknown.
+- If what replaced a link couldn't be compared with its target, whichever was unreadable, it counts
+  as one unknown in modes, owners, groups and times. A file or a device does in contents too.
 - If a link leads to or into the entry that replaced it, its changed kind is a leftover: `link
   became the file that it leads to`, likewise for a pipe and the rest, or `link became the folder
   that it leads into`. It contradicts a cause that's false of it, and otherwise counts neither way.
@@ -50,7 +54,7 @@
   vanished, has been replaced by another entry, or changes while its names are read is unknown.
 - A folder that can't be both listed and searched counts as one unknown in every aspect, and nothing
   below it is reported from either tree. So does a folder in place of a link whose target can't be
-  read, and an entry that can't be looked up at all.
+  reached, or is such a folder, and an entry that can't be looked up at all.
 - A folder that has one device and inode number at the same path in both trees is counted that way
   too, and isn't opened. Its one line is `PATH: is the same folder in both trees`. This doesn't
   apply to what replaced a link or is below that, or to files that the trees share (`cp -al`).

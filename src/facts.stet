@@ -37,7 +37,12 @@ spec fn applies(aspect: Aspect, pair: Pair) -> Bool {
 pub spec fn is_unread(aspect: Aspect, pair: Pair) -> Bool {
   if aspect is :names or pair.source is :absent or pair.copied is :absent { return false }
   :present(source) = pair.source else return true
-  if pair.copied is :unreadable { return true }
+  :present(copied) = pair.copied else return true
+  if source.kind == :link and copied.kind != :link and pair.replacement.is_target is none {
+    has_contents = copied.kind is :file | :char_device | :block_device
+    return aspect is :modes | :owners | :groups | :times or (aspect is :contents and has_contents)
+  }
+
   aspect is :contents
     and applies(aspect, pair)
     and (source.kind == :unknown or (source.kind == :file and pair.contents is :unread))

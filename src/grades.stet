@@ -130,6 +130,7 @@ pub proof fn new_owner_is_never_identical(pairs: [Pair], pair: Pair) {
 pub proof fn uncompared_is_never_preserved(pairs: [Pair], pair: Pair, aspect: Aspect) {
   require pairs.has(pair) and pair.source.has_kind(:link) and pair.replacement.is_target is none
   require pair.copied is :present(copied) and copied.kind != :link
-  require aspect is :modes | :owners | :groups | :times or (aspect is :contents and pair.copied.has_kind(:file))
+  require aspect is :modes | :owners | :groups | :times
+    or (aspect is :contents and pair.copied.has_kind(:file))
   claim tally(pairs, aspect).unknown > 0 and tally(pairs, aspect).grade() is not :preserved
 }

@@ -246,8 +246,13 @@ pub fn Spot.judge(self, aspect: Str, all: [Spot]) -> Judgment {
   if aspect == "kinds" { return @judge_kinds() }
   if source.kind() != copied.kind() {
     // It may be the link's target, and then these would have been compared.
-    has_aspect = aspect is "modes" | "owners" | "groups" | "times" or (aspect == "contents" and copied.kind() == "file")
-    return if source.kind() == "link" and @is_target is none and has_aspect { :unknown } else { :nothing }
+    has_aspect = aspect is "modes" | "owners" | "groups" | "times"
+      or (aspect == "contents" and copied.kind() == "file")
+    return if source.kind() == "link" and @is_target is none and has_aspect {
+      :unknown
+    } else {
+      :nothing
+    }
   }
 
   match (aspect, source.shape, copied.shape) {

@@ -128,9 +128,16 @@ pub fn Pair.outcome(self, aspect: Aspect) -> Outcome {
   :present(source) = @source else return :unknown
   :present(copied) = @copied else return :unknown
 
-  // The mode of a folder says nothing about the file that took its place.
+  // The mode of a folder says nothing about the file that took its place. But what took a link's
+  // place may be its target, if that couldn't be found out.
   if source.kind != copied.kind {
-    return if aspect is :kinds { :differs } else { :not_applicable }
+    may_be_target = source.kind is :link and @replacement.is_target is none
+    return match aspect {
+      :kinds => :differs
+      :modes | :owners | :groups | :times if may_be_target => :unknown
+      :contents if may_be_target and copied.kind is :file | :char_device | :block_device => :unknown
+      else => :not_applicable
+    }
   }
 
   is_link = source.kind is :link

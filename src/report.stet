@@ -134,7 +134,9 @@ fn unknown_lines(pair: Pair) -> List<Text> {
   }
 
   pair.problems.map(problem => {
-    what = describe_side(pair.side(problem.tree))
+    // A link that was looked up has been read, so all that can fail after that is its target.
+    is_target = problem.tree is :source and (pair.source.has_kind(:link) or pair.is_followed_link())
+    what = if is_target { "link's target" } else { describe_side(pair.side(problem.tree)) }
     "{spelling.name(pair.path)}: can't read the {what} in the {problem.tree.title}: {problem.reason}"
   })
 }

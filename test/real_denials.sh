@@ -49,6 +49,11 @@ has() { tr -s ' ' < out | grep -qxF -- "$1" || { echo "expected: $1"; cat out; e
 twins readable
 check 0 s c < /dev/null
 
+# The list can be saved in a folder that can't be listed.
+chmod 300 outside
+check 0 --list outside/todo s c < /dev/null
+cmp /dev/null outside/todo
+
 # Size, mode and time all match, so only reading the files could show that they differ.
 twins file
 echo next > c/a
@@ -114,8 +119,9 @@ for closed in outside outside/far; do
 Leftovers (1)
   l: link became a file
 Unknown (1)
-  l: can't read the link in the source: access is denied
+  l: can't read the link's target in the source: access is denied
 END
+  has 'contents 2 0 1 unknown'
 done
 
 # Whether l dangles can't be told, so it's neither unknown nor a contradiction.
