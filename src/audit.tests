@@ -38,13 +38,13 @@ fn read(report: Str) -> Printed {
     lines = part[1..].map(line => "{line.trim()}")
     if part[0].starts_with("Causes") {
       printed.causes += read_causes(part[1..])
-      expect part[0] == "Causes ({printed.causes.size})"
+      expect part[0] == "Causes ({printed.causes.size.with_commas()})"
     } else if part[0].starts_with("Leftovers") {
       printed.leftovers += lines
-      expect part[0] == "Leftovers ({printed.leftovers.size})"
+      expect part[0] == "Leftovers ({printed.leftovers.size.with_commas()})"
     } else {
       printed.unknowns += lines
-      expect part[0] == "Unknown ({printed.unknowns.size})"
+      expect part[0] == "Unknown ({printed.unknowns.size.with_commas()})"
     }
   }
 

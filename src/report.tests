@@ -17,11 +17,12 @@ import ./worlds { World }
 
 with Fs, Disk, FileInfo, FileControl = FakeDisk.new()
 
-fn printed(lists_all: Bool) -> Text {
-  found = walk("s", "c")
+fn report_on(found: [Pair], lists_all: Bool) -> Text {
   explanations = Aspect.all.map(aspect => explain.explain(found, aspect, propose(found, aspect)))
   render(found, grades.verdict(found), explanations, lists_all)
 }
+
+fn printed(lists_all: Bool) -> Text { report_on(walk("s", "c"), lists_all) }
 
 fn report_lines(lists_all: Bool) -> List<Text> { printed(lists_all).lines().map(line => "{line}") }
 
@@ -648,4 +649,20 @@ test "a target that's of another kind than what replaced the link adds no unknow
   set_mode("out/a", 0)
   expect findings() == ["Leftovers (1)", "l: link became a folder that doesn't match its target"]
   expect Aspect.all.all(aspect => grades.tally(walk("s", "c"), aspect).unknown == 0)
+}
+
+test "a thousand causes are counted with a comma" {
+  set_time_limit(120s)
+  var found = List<Pair>()
+  for user in 1..=1000 {
+    (old_file, new_file) = (
+      Entry { ..samples.entry(), owner: u32(user) },
+      Entry { ..samples.entry(), owner: u32(5000 - user) },
+    )
+    for number in 0..30 {
+      found.push(samples.pair(old_file, new_file, "{user}-{number}"))
+    }
+  }
+
+  expect report_on(found, false).contains("\nCauses (1,000)\n")
 }

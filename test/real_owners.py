@@ -79,7 +79,7 @@ make_homes("new-homes", lambda user: 5000 - user)
 start = time.monotonic()
 found = below_table("homes", "new-homes")
 seconds = time.monotonic() - start
-expected = ["Causes (2000)"]
+expected = ["Causes (2,000)"]
 for word in ["owner", "group"]:
     for user in range(1, 1001):
         expected.append(f"Every entry whose {word} was {1000 + user} had that changed to {5000 - user}")
