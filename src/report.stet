@@ -122,7 +122,7 @@ fn add_finding(edit out: Text, pairs: [Pair], finding: Finding, lists_all: Bool)
 
 fn add_causes(edit out: Text, pairs: [Pair], explanations: [Explanation], lists_all: Bool) {
   count = explanations.sum(explanation => explanation.findings.size)
-  if count > 0 { out.add("\nCauses ({count})\n") }
+  if count > 0 { out.add("\nCauses ({count.with_commas()})\n") }
   for explanation in explanations {
     for finding in explanation.findings { add_finding(edit out, pairs, finding, lists_all) }
   }
