@@ -38,6 +38,9 @@ pub fn Slot.save(self, bytes: [u8]) {
 
   claim io.File.add.calls.size <= 1
   claim if succeeds { Disk.publish returned :done }
+  claim after Disk.publish(_, _, _) returned _ {
+    if succeeds { Disk.sync returned :done or io.File.sync returned _ }
+  }
 
   draft = match Disk.draft(@folder, @name, :writable, none) {
     :ok(handle) => io.File.of(handle, @path.display())
