@@ -1,5 +1,10 @@
 # Notes
 
+## Open questions
+- **Should a link be left off the list if it only passes through the folder that replaced it?** An
+  example is `old/d`, to `../new/d/x`, where `x` is a link to somewhere else. It ends at another
+  path, so today it's listed, and a tool that's forced to replace `new/d` would lose what's in it.
+
 ## Rules that must always hold
 1. A copy is called identical only if nothing that's compared differs.
 2. Anything that can't be read, on either side, is reported as unknown, and then the copy isn't

@@ -60,8 +60,14 @@ for its own mode or time, so tell `tar` `--no-recursion`.
 The list leaves out what's only in the copy, what has only unknowns, and what's below a link that
 was replaced by its target. So an empty list doesn't mean identical: the exit code says that.
 
-FILE has to be outside both trees, which are never written to. If it isn't, or it can't be saved,
-the report is still printed, standard error says why, and the exit is 2.
+It also leaves out a link that leads to, or into, the very entry that replaced it, since copying
+that link would destroy the entry. The report always has such a link among its leftovers. **A link
+that leads to any other path is listed,** even if that path is in the copy, or is another name for
+the same file. So is one that a locked folder stops before it gets to that entry.
+
+FILE has to be outside both trees, which are never written to, even if a link on the way to FILE
+changes. It can't be the file or pipe that standard output or standard error goes to. If it's
+refused or can't be saved, the report is still printed, standard error says why, and the exit is 2.
 
 ## The causes that it knows
 
@@ -92,8 +98,9 @@ only folders or only links. NOTES.md has the finer rules.
   A thousand renumbered users and groups over 100,000 entries took 2 s.
 - A single file that's mounted in both trees matches, since it can't be told from a hard link that
   the trees share, as after `cp -al`. Deleting the source may then delete the only copy.
-- FILE is known to be in a tree by its real path, or because the walk met its folder. That misses a
-  second mount of a folder that the walk couldn't reach, and a link that's changed during the save.
+- FILE's folder is held open from the check to the save. It's known to be in a tree by its real
+  path, or because the walk met it. That misses a second mount of a folder that the walk couldn't
+  reach, and a folder that's itself moved into a tree during the save. Links in /dev are trusted.
 - Owners and groups are the numbers that the kernel reports. A container or a network mount may
   show all the owners that it can't map as one number, such as 65534, and those then match.
 - It can't know when the copy ran. "Reset to between…" splits the new times wherever they're more
@@ -102,7 +109,9 @@ only folders or only links. NOTES.md has the finer rules.
   group, lies between two, or has enough company to be one, and so are all strays if no group is
   large. A span for only files, folders or links is judged by just their times. A real pass that
   was small, and over a day before or after the rest, is taken for strays.
-- It takes no snapshot, so it misses a change to an entry that it has already read.
+- It takes no snapshot, so it misses a change to an entry that it has already read. A folder that's
+  removed and made again before its turn may pass for the same one, if the disk reuses its number
+  and doesn't record when it was made. It's then compared as it is.
 
 ## What's proved, and what's tested
 ### Proved
@@ -114,11 +123,15 @@ The walk records what each tree has at each path. These are proved of whatever i
   verdict different.
 - The table counts the entries that kept each aspect, that differ in it, and for which it's unknown,
   and each grade follows from those counts. A file that's missing, added or of another kind isn't
-  counted as unknown, even if it can't be read. Nor is one that replaced a link whose target can't
-  be read. So an aspect can be "preserved" in a report that has Unknown lines.
+  counted as unknown, even if it can't be read. So an aspect can be "preserved" in a report that has
+  Unknown lines.
+- But if what replaced a link couldn't be compared with that link's target, then modes, owners,
+  groups and times aren't "preserved". Nor are contents, if it's a file.
 - In every aspect, each difference goes under exactly one cause or among the leftovers.
 - If a regular file has a new owner and its copy is set-user-ID, or a new group and its copy is
   set-group-ID, that difference is among the leftovers, and under no cause.
+- If a link was found to lead to or into what replaced it, its changed kind is among the leftovers,
+  and under no cause.
 - A cause takes only differences that it would have made. Of the entries that it's about, it's
   contradicted by just those that it's known to be false of, and that count is right. No entry
   counts both for and against it. A missing entry counts only toward causes of names and kinds.
@@ -132,8 +145,9 @@ The walk records what each tree has at each path. These are proved of whatever i
   time reset to between…". No cause of contents takes a file that was found to be neither cut off
   nor converted.
 - `--list` lists just the source's paths that have a difference, less those below a link that was
-  replaced by its target. They're sorted by their bytes, and none is there twice. If no difference
-  was found, the list is empty.
+  replaced by its target, and links that were found to lead to or into what replaced them, or for
+  which finding that out failed. They're sorted by their bytes, and none is there twice. If no
+  difference was found, the list is empty.
 
 And of the steps around those:
 - If a comparison of two files gives an answer, and nothing wrote to them meanwhile, they're found
@@ -147,27 +161,30 @@ And of the steps around those:
   recorded, given only after the report was written and, with `--list`, the whole list was saved.
   It's 2 only if the walk, that write or that save failed.
 - The only file that's saved is the one that `--list` names, or that it's a link to. That's only
-  after both trees were walked, and its real path was found to be outside both. The check comes
-  before the save, so a link that's changed in between can still lead the save into a tree.
+  after both trees were walked, and its real path was found to be outside both, and it was
+  checked against standard output and standard error. But for a name in /dev, /dev/fd or /dev/pts,
+  it's saved through an open folder, which passed the checks for the trees and the streams itself.
 
 The compiler checks that the program otherwise only reads files. The proofs cover runs that don't
 panic, and arithmetic and indexes that aren't proved are checked at run time.
 
 ### Only tested
 - The walk: that it's given SOURCE and COPY the right way round, refuses only bad operands, visits
-  every path, records it faithfully, and reports all that's unreadable.
+  every path, records it faithfully, and reports all that's unreadable. That a folder that changed
+  before its turn is compared as it is then.
 - That files that can be read do get an answer, and that it's reused only for other names of the
   same two files.
-- Whether a link dangles or was replaced by its target, whether line endings were converted, and
-  which names count toward sharing.
+- Whether a link dangles, was replaced by its target or leads to what replaced it, whether line
+  endings were converted, and which names count toward sharing.
 - Which entries a cause is about, such as those that match `*.log`, and guessing and ranking the
   causes. The proofs would allow a report with no causes, and only leftovers.
 - Where a span of time starts and ends.
-- That FILE is refused in a second mount of a tree's folder, and that one outside does get saved.
-  That a failed save leaves the old FILE, and that the saved bytes split back into the same paths.
+- That the checks of FILE's open folder and of the streams give the right answers, so that FILE is
+  refused in a tree or a second mount of one, and one outside does get saved. That a failed save
+  leaves the old FILE or the whole new one, and that the saved bytes split back into the same paths.
 - The printed text, and that a cause's sentence says what the proofs take it to mean.
 
-The main test makes damaged copies on a fake disk, with every two of 46 kinds of damage and with
+The main test makes damaged copies on a fake disk, with every two of 47 kinds of damage and with
 random mixes. The trees have hard links, pipes, live and dangling links, and unreadable entries. A
 model that imports none of the program checks the list, and each line of the report. It reads each
 cause's sentence, does what it says to the source, and compares that with the copy. These trees have
@@ -179,7 +196,10 @@ A second model tries every cause of owners or groups that a few small numbers al
 none is missed and that ties go the right way.
 
 Other tests fail each disk call of a walk in turn, and kill a run or cut its power as it saves a
-list. On a real disk, the built program grades copies made by `cp` and `tar`, very wide and deep
-trees, and trees where the kernel denies it access. If root runs the tests, that last one gives up
-root's power to override modes. `tar` also mends a copy from a saved list. Trees with set-user-ID
-programs, and with a thousand users, are made only if the tests may give files away.
+list. They also switch a link on the way to FILE before each call of a save in turn.
+
+On a real disk, the built program grades copies made by `cp` and `tar`, very wide and deep trees,
+and trees where the kernel denies it access. If root runs the tests, that last one gives up root's
+power to override modes. It's run while links and folders change, and with each name for its own
+output as FILE. `tar` also mends a copy from a saved list. Trees with set-user-ID programs, and with
+a thousand users, are made only if the tests may give files away.
