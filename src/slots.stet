@@ -12,6 +12,9 @@ pub type Slot {
 }
 
 pub fn Slot.open(path: Path) -> Slot {
+  claim before Disk.open_to_change(at) { at is :path(opened) and opened == path }
+  claim if succeeds { path.name()?.bytes == result.name }
+
   name = path.name() else fail io.error(path, :invalid)
   if path.display().ends_with("/") { fail io.error(path, :invalid) }
   match Disk.open_to_change(:path(path)) {
@@ -31,6 +34,7 @@ pub fn Slot.occupant(self) -> Metadata? {
 
 // Replaces the file whole or not at all, as `io.save` does. It fails if the name is a link.
 pub fn Slot.save(self, bytes: [u8]) {
+  claim before Disk.draft(folder, name, _, _) { folder == @folder and name == @name }
   claim before Disk.publish(_, _, _) {
     any io.File.add(_, added) returned _ { added == bytes }
       and after io.File.add(_, _) returned _ { io.File.sync returned _ }
