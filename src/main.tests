@@ -56,6 +56,14 @@ test "--all lists every difference under its cause" with scenarios {
     last = "      z.log: file is missing from the copy\n"
     expect not run_command("s c").stdout.contains(last)
     expect run_command("--all s c").stdout.contains(last)
+    expect run_command("-a s c") == run_command("--all s c")
+  })
+}
+
+test "--help prints the usage" with scenarios {
+  with_trees(() => {
+    run = run_command("--help")
+    expect (run.exit_code, run.stdout.lines()[0]) == (0, "usage: faithful [options] SOURCE COPY")
   })
 }
 
@@ -301,6 +309,42 @@ test "a link to another path in the copy is listed" with scenarios {
       expect_list("l\0", 1)
       expect below_table(run_command("old new").stdout)
         == ["Leftovers (1)", "l: link became a file that matches its target"]
+    },
+  )
+}
+
+test "a link that only passes through the folder that replaced it is listed" with scenarios {
+  with_old_and_new(
+    () => {
+      make_file("out/a")
+      make_link("old/d", "../new/d/x")
+      make_link("new/d/x", "../../out/a")
+    },
+    () => {
+      expect_list("d\0", 1)
+      expect below_table(run_command("old new").stdout) == [
+        "Leftovers (2)",
+        "d/x: link is only in the copy",
+        "d: link became a folder that doesn't match its target",
+      ]
+    },
+  )
+}
+
+test "two spellings of an accent are two names" with scenarios {
+  (composed, decomposed) = ("caf\u{e9}", "cafe\u{301}")
+  with_old_and_new(
+    () => {
+      make_file("old/{composed}")
+      make_file("new/{decomposed}")
+    },
+    () => {
+      expect_list("{composed}\0", 1)
+      expect below_table(run_command("old new").stdout) == [
+        "Leftovers (2)",
+        "{decomposed}: file is only in the copy",
+        "{composed}: file is missing from the copy",
+      ]
     },
   )
 }

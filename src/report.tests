@@ -641,6 +641,25 @@ test "a file in place of a link whose target can't be read is unknown" {
   expect recopy.render(walk("s", "c")) == "l\0".bytes and exit_code() == 1
 }
 
+test "an unreadable file in place of a link is unknown" {
+  make_file("out/a")
+  make_link("s/l", "../out/a")
+  make_file("c/l")
+  level_times()
+  set_mode("c/l", 0)
+
+  expect row("contents") == "0 0 1 unknown"
+  expect ["modes", "owners", "groups", "times"].all(title => row(title) == "1 0 1 unknown")
+  expect findings() == [
+    "Leftovers (1)",
+    "l: link became a file",
+    "Unknown (1)",
+    "l: can't read the file in the copy: access is denied",
+  ]
+
+  expect recopy.render(walk("s", "c")) == "l\0".bytes and exit_code() == 1
+}
+
 test "a target that's of another kind than what replaced the link adds no unknown" {
   make_file("out/a")
   make_link("s/l", "../out/a")

@@ -52,6 +52,11 @@ check 1 /dev/fd/3 3> by-number
 has_list by-number
 check 2 /dev/fd/3 3>> triplet
 grep -q "the list wasn't saved: FILE is inside the source" errors
+mkdir held
+check 2 /dev/fd/3/todo 3< held
+grep -q '^Verdict: different' out
+grep -q "the list wasn't saved" errors
+rmdir held
 snapshot | diff before -
 
 # A report that was lost is no verdict, but the list is still saved.
@@ -90,3 +95,31 @@ ln -s /dev/stdin old/stream
 touch -r old new/stream new
 true | check 1 todo
 printf 'stream\0' | cmp - todo
+
+# One name of a hard link is copied as a file of its own, so the mend takes a second round.
+rm -r old new
+mkdir old
+echo text > old/h1
+ln old/h1 old/h2
+cp -a old new
+rm new/h2
+touch -d 2020-01-02 old new
+check 1 todo
+[ "$(tail -n 2 out)" = "$(printf 'Leftovers (1)\n  h2: file is missing from the copy')" ]
+printf 'h2\0' | cmp - todo
+tar -C old --null --no-recursion -T "$PWD/todo" --format=posix -cf archive
+tar -C new --delay-directory-restore -xpf archive
+check 1 todo
+grep -A 1 'Every name that shared a file was given a file of its own' out | grep -q 'explains 2 diff'
+printf '.\0h1\0h2\0' | cmp - todo
+tar -C old --null --no-recursion -T "$PWD/todo" --format=posix -cf archive
+tar -C new --delay-directory-restore -xpf archive
+check 0 todo
+
+# The fake disk can't hold a socket.
+python3 -c 'import socket; socket.socket(socket.AF_UNIX).bind("new/s")'
+ln -s ../new/s old/s
+touch -r old new
+check 1 todo
+[ "$(tail -n 2 out)" = "$(printf 'Leftovers (1)\n  s: link became the socket that it leads to')" ]
+[ ! -s todo ]

@@ -74,6 +74,12 @@ for kind in ["file", "log", "removed file", "pipe", "named pipe", "socket"]:
             if not check(kind, number, choice):
                 break
 
+# A reader that has gone, as head does, gets no complaint, and the list is still saved.
+reader, writer = os.pipe()
+os.close(reader)
+run = subprocess.run([PROGRAM, "--list", "todo", *TREES], stdout=writer, stderr=subprocess.PIPE)
+assert (run.returncode, run.stderr, Path("todo").read_bytes()) == (2, b"", b"a\0"), run
+
 # A device can take both.
 _screen, terminal = os.openpty()
 for output, device in [(subprocess.DEVNULL, "/dev/null"), (terminal, os.ttyname(terminal))]:
