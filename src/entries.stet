@@ -11,7 +11,7 @@ pub fn reading<T: Owned>(tree: Tree, step: fn() -> T fails io.Error) -> T {
   step() catch e { fail Problem { tree, reason: e.reason } }
 }
 
-fn entry_of(metadata: Metadata) -> Entry {
+pub fn entry_of(metadata: Metadata) -> Entry {
   Entry {
     kind: metadata.kind,
     mode: metadata.mode,
@@ -30,16 +30,6 @@ pub fn describe(opened: any Opened) -> Entry { entry_of(file_details.metadata_of
 
 // Describes what a path leads to, unless it's a dangling link.
 pub fn resolve(path: Path) -> Entry? { entry_of(try file_details.metadata(path, true)) }
-
-// Whether the link that `link` describes leads to a name that doesn't exist. It fails if the link
-// itself has gone or changed since.
-pub fn is_dangling(path: Path, link: Entry) -> Bool {
-  target = resolve(path)
-  metadata = file_details.metadata(path, false) else fail io.error(path, :changed)
-  now = Entry { ..entry_of(metadata), target: link.target }
-  if now != link { fail io.error(path, :changed) }
-  target is none
-}
 
 // Describes a name from the folder's listing, so it fails if the name has gone since.
 pub fn look_up(folder: io.Folder, name: Str) -> Entry {

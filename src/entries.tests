@@ -1,5 +1,5 @@
 import system { FakeDisk }
-import ./trees { level_times, make_file, make_link }
+import ./trees { level_times, make_file }
 
 with Fs, Disk, FileInfo, FileControl = FakeDisk.new()
 
@@ -28,16 +28,6 @@ test "a file that was swapped for its like since it was looked up is unknown" {
   make_file("s/d/a")
   level_times()
   expect check_unchanged(folder.open("a"), entry) fails io.Error { reason: :changed, .. }
-}
-
-test "a link that has gone or changed since it was looked up isn't said to dangle" {
-  make_link("s/l", "d/a")
-  link = look_up(source(), "l")
-  expect not is_dangling("s/l", link)
-  io.remove("s/l")
-  expect is_dangling("s/l", link) fails io.Error { reason: :changed, .. }
-  make_link("s/l", "nowhere")
-  expect is_dangling("s/l", link) fails io.Error { reason: :changed, .. }
 }
 
 // The fake disk can't hold a device.

@@ -1,10 +1,12 @@
 // Walks both trees together, and makes a Pair for every path that's in either.
 import io
 import ./contents { Input }
+import ./dangling
 import ./entries { Listing, Location }
-import ./follow { Substitute }
+import ./follow
 import ./memo { Memo }
 import ./pairs { Entry, Pair, Problem, Side, Tree }
+import ./replacements { Substitute }
 import ./sharing
 
 // A folder that the walk is in. A tree has no listing if it has no folder at that path.
@@ -110,12 +112,14 @@ fn Level.compare(self, edit pair: Pair, name: Str, source_top: Path, edit memo: 
       and pair.copied is :present(entry)
       and entry.kind is not :link {
     substitute = Substitute { folder: @folder(:copied), name, entry, link_target: link.target }
-    follow.check_name(edit pair, substitute) catch problem { note(edit pair, problem) }
-    follow.check_target(edit pair, source_top, substitute, edit memo) catch problem {
+    replacements.check_name(edit pair, substitute) catch problem { note(edit pair, problem) }
+    replacements.check_target(edit pair, source_top, substitute, edit memo) catch problem {
       note(edit pair, problem)
     }
 
-    follow.check_lead(edit pair, source_top, substitute) catch problem { note(edit pair, problem) }
+    replacements.check_lead(edit pair, source_top, substitute) catch problem {
+      note(edit pair, problem)
+    }
   }
 
   // Files that don't match haven't been read to their ends, and a bad block may be why they don't.
@@ -227,7 +231,7 @@ pub fn walk(source_top: Path, copied_top: Path) -> List<Pair> {
   var state = Walk { source_top, pairs: [top], memo: Memo.new() }
   state.visit(level)
   state.finish()
-  follow.find_dangling(edit state.pairs, source_top)
+  dangling.find(edit state.pairs, source_top)
   sharing.compare(edit state.pairs)
   state.pairs
 }

@@ -2,6 +2,7 @@ import system { FakeDisk }
 import ./causes { Cause }
 import ./mounts { Mounts }
 import ./recopy
+import ./results { pair_at }
 import ./samples
 import ./trees { level_times, make_file, make_folder, make_hard_link, make_link, set_mode }
 import ./walk { walk }
@@ -10,11 +11,6 @@ with Fs, Disk, FileInfo, FileControl = FakeDisk.new()
 
 const followed = Cause { effect: :link_followed }
 const stored_as_text = Cause { effect: :link_stored_as_text }
-
-fn at(path: Str) -> Pair {
-  pairs = walk("s", "c")
-  pairs.first_where(pair => pair.path == path) else panic("the walk missed a path")
-}
 
 test "a file in a link's place is compared with the target, even outside the source" {
   make_file("outside/a", "data")
@@ -27,10 +23,12 @@ test "a file in a link's place is compared with the target, even outside the sou
   make_file("c/dangling", "data")
   set_mode("c/same", 0o600)
 
-  expect followed.explains(at("same")) and at("same").differs(:modes)
-  expect at("same").outcome(:contents) == :kept
-  expect stored_as_text.explains(at("text"))
-  expect ["other", "text", "kept", "dangling"].all(name => followed.is_contradicted_by(at(name)))
+  expect followed.explains(pair_at("same")) and pair_at("same").differs(:modes)
+  expect pair_at("same").outcome(:contents) == :kept
+  expect stored_as_text.explains(pair_at("text"))
+  expect ["other", "text", "kept", "dangling"].all(
+    name => followed.is_contradicted_by(pair_at(name))
+  )
 }
 
 test "a folder in a link's place is compared entry by entry" {
@@ -39,8 +37,8 @@ test "a folder in a link's place is compared entry by entry" {
   for name in ["l", "hollow"] { make_link("s/{name}", "d") }
   make_folder("c/hollow")
 
-  expect followed.explains(at("l")) and followed.is_contradicted_by(at("hollow"))
-  expect at("l/a").contents is :same and at("l/b").differs(:contents)
+  expect followed.explains(pair_at("l")) and followed.is_contradicted_by(pair_at("hollow"))
+  expect pair_at("l/a").contents is :same and pair_at("l/b").differs(:contents)
 }
 
 test "a link to its own folder is followed only as deep as the copy goes" {
@@ -55,8 +53,9 @@ test "an unreadable target is unknown, and counts neither way" {
   make_file("c/l")
   set_mode("outside/a", 0)
 
-  expect at("l").problems.map(problem => (problem.tree, problem.reason)) == [(:source, :denied)]
-  expect not followed.explains(at("l")) and not followed.is_contradicted_by(at("l"))
+  expect pair_at("l").problems.map(problem => (problem.tree, problem.reason))
+    == [(:source, :denied)]
+  expect not followed.explains(pair_at("l")) and not followed.is_contradicted_by(pair_at("l"))
 }
 
 test "what's opposite an unreadable target folder isn't called extra" {
@@ -66,14 +65,14 @@ test "what's opposite an unreadable target folder isn't called extra" {
   set_mode("outside", 0)
 
   expect walk("s", "c").map(pair => pair.path).join(" ") == ". l"
-  expect at("l").may_hide_entries()
+  expect pair_at("l").may_hide_entries()
 }
 
 test "a file can be both a link's target and that target's name" {
   make_file("s/a", "a")
   make_link("s/l", "a")
   make_file("c/l", "a")
-  expect followed.explains(at("l")) and stored_as_text.explains(at("l"))
+  expect followed.explains(pair_at("l")) and stored_as_text.explains(pair_at("l"))
 }
 
 test "an unreadable target doesn't hide whether the copy holds its name" {
@@ -81,20 +80,20 @@ test "an unreadable target doesn't hide whether the copy holds its name" {
   make_link("s/l", "../outside/a")
   make_file("c/l")
   set_mode("outside/a", 0)
-  expect stored_as_text.is_contradicted_by(at("l"))
+  expect stored_as_text.is_contradicted_by(pair_at("l"))
 }
 
 test "a link to an empty folder isn't an empty folder that was kept" {
   for path in ["s/d", "c/l"] { make_folder(path) }
   make_link("s/l", "d")
   skipped = Cause { effect: :left_out, scope: :empty_folder }
-  expect skipped.explains(at("d")) and not skipped.is_contradicted_by(at("l"))
+  expect skipped.explains(pair_at("d")) and not skipped.is_contradicted_by(pair_at("l"))
 }
 
 test "a link's target that kept its line endings contradicts their conversion" {
   for path in ["s/a", "c/l"] { make_file(path, "line\n") }
   make_link("s/l", "a")
-  expect Cause { effect: :lf_to_crlf }.is_contradicted_by(at("l"))
+  expect Cause { effect: :lf_to_crlf }.is_contradicted_by(pair_at("l"))
 }
 
 test "a device is a link's target only if it has the target's numbers" {
@@ -110,20 +109,22 @@ test "a device is a link's target only if it has the target's numbers" {
 test "a loop of links that was replaced is unknown" {
   make_link("s/l", "l")
   make_file("c/l", "l")
-  expect at("l").problems.map(problem => (problem.tree, problem.reason)) == [(:source, :invalid)]
-  expect stored_as_text.explains(at("l")) and not followed.is_contradicted_by(at("l"))
+  expect pair_at("l").problems.map(problem => (problem.tree, problem.reason))
+    == [(:source, :invalid)]
+  expect stored_as_text.explains(pair_at("l")) and not followed.is_contradicted_by(pair_at("l"))
 }
 
 test "a link that was left out wasn't replaced" {
   make_link("s/l", "nowhere")
   make_folder("c")
-  expect followed.is_contradicted_by(at("l")) and stored_as_text.is_contradicted_by(at("l"))
+  expect followed.is_contradicted_by(pair_at("l"))
+    and stored_as_text.is_contradicted_by(pair_at("l"))
 }
 
 test "a link whose name has two dots and a backslash is followed like any other" {
   for path in ["outside/a", `c/..\l`] { make_file(path) }
   make_link(`s/..\l`, "../outside/a")
-  expect at(`..\l`).problems == [] and followed.explains(at(`..\l`))
+  expect pair_at(`..\l`).problems == [] and followed.explains(pair_at(`..\l`))
 }
 
 // Each of these means something to some system, or isn't text.
@@ -138,33 +139,8 @@ test "what a link and its folder are called makes no difference" {
   make_link("s/{path}", "../../{target}")
   make_file("c/{path}{inner}")
 
-  expect followed.explains(at(path)) and at("{path}{inner}").contents is :same
+  expect followed.explains(pair_at(path)) and pair_at("{path}{inner}").contents is :same
   expect walk("s", "c").all(pair => pair.problems.is_empty())
-}
-
-test "a link dangles if it leads to a name that doesn't exist" {
-  (target, dangles): (Str, Bool?) = each(
-    ("nowhere", true),
-    ("lost", true),
-    ("a/below", true),
-    ("a", false),
-    ("../locked", false),
-    ("l", none),
-    ("../locked/nowhere", none),
-  )
-
-  make_file("s/a")
-  for path in ["c", "locked"] { make_folder(path) }
-  make_link("s/lost", "nowhere")
-  make_link("s/l", target)
-  set_mode("locked", 0)
-  expect at("l").dangles == dangles and at("l").problems == []
-}
-
-test "no link is followed if the copy kept them all" {
-  for top in ["s", "c"] { make_link("{top}/l", "nowhere") }
-  expect at("l").dangles is none
-  expect FileInfo.stat(follow: true) never called
 }
 
 test "whichever call fails, a link to what replaced it isn't listed" {
@@ -192,9 +168,9 @@ test "a link leads to what replaced it through a second mount of the copy" {
   make_folder("mounted")
   make_hard_link("mounted/l", "c/l")
   make_link("s/l", "../mounted/l")
-  expect at("l").replacement.lead is :elsewhere
+  expect pair_at("l").replacement.lead is :elsewhere
 
   var twice = Mounts {}
   for path in ["c", "mounted"] { twice.renumber(path, device: 101, inode: 2) }
-  with FileInfo = take twice { expect at("l").replacement.lead is :here }
+  with FileInfo = take twice { expect pair_at("l").replacement.lead is :here }
 }
