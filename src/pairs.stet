@@ -74,6 +74,8 @@ pub fn Pair.is_top(self) -> Bool { @path == "." }
 
 pub fn Pair.name(self) -> Str { @path.cut_last('/').1 else @path }
 
+pub fn Pair.note(edit self, problem: Problem) { @problems.push_unique(problem) }
+
 // Whether the copy has a link's target in its place. The pair's `source` then describes that
 // target, so that its mode, owner, group and time are compared too.
 pub fn Pair.is_followed_link(self) -> Bool { @replacement.is_target == true }

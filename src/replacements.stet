@@ -3,21 +3,21 @@
 import file_details
 import io
 import system
-import ./contents { Input }
+import ./contents { Comparison, Input }
 import ./entries { reading }
 import ./follow { last_reached, path_through }
 import ./memo { Memo }
-import ./pairs { Entry, Pair }
+import ./pairs { Entry, Lead, Pair, Problem, Replacement }
 import ./places
 
 // What the copy has in a link's place, and the target that the link names.
 pub data Substitute { folder: read io.Folder, name: Str, entry: Entry, link_target: List<u8> }
 
 // Some tools store a link as a file that holds the target's name.
-fn Substitute.holds_text(self, text: [u8]) -> Bool {
+fn Substitute.holds_name(self) -> Bool {
   @entry.kind is :file
-    and @entry.size == text.size
-    and reading(:copied, () => @folder.read(@name, text.size)) == text
+    and @entry.size == @link_target.size
+    and reading(:copied, () => @folder.read(@name, @link_target.size)) == @link_target
 }
 
 // Whether the link at `path` leads to this very entry, or below it. Another name for the same file
@@ -36,15 +36,8 @@ fn Substitute.is_reached_by(self, path: Path) -> Bool {
   })
 }
 
-// Sizes settle nothing, since a target in /proc or /sys reports a wrong one. A file that matches is
-// evidence about line endings too, so this notes those in the pair.
-fn Substitute.matches_file(
-  self,
-  edit pair: Pair,
-  path: Path,
-  target: Entry,
-  edit memo: Memo,
-) -> Bool {
+// Sizes settle nothing, since a target in /proc or /sys reports a wrong one.
+fn Substitute.compare_with_file(self, path: Path, target: Entry, edit memo: Memo) -> Comparison {
   source = Input {
     tree: :source,
     file: reading(:source, () => file_details.open_regular_file(path)),
@@ -52,10 +45,7 @@ fn Substitute.matches_file(
   }
 
   copied = Input { tree: :copied, file: reading(:copied, () => @folder.open(@name)), entry: @entry }
-  found = memo.compare(source, copied)
-  if found.contents is not :same { return false }
-  (pair.contents, pair.source_endings) = (found.contents, found.source_endings)
-  true
+  memo.compare(source, copied)
 }
 
 // What's in the two folders is compared later, entry by entry. This only tells a copy of the target
@@ -66,38 +56,60 @@ fn Substitute.matches_folder(self, path: Path) -> Bool {
   source_names == copied_names or source_names.has_any(copied_names)
 }
 
-fn Substitute.matches(self, edit pair: Pair, path: Path, target: Entry, edit memo: Memo) -> Bool {
-  target.kind == @entry.kind and match target.kind {
-    :file => @matches_file(edit pair, path, target, edit memo)
-    :folder => @matches_folder(path)
-    else => target.device_numbers == @entry.device_numbers
+// A link's target that the copy has in the link's place. A file's bytes have been compared.
+data Match { target: Entry, bytes: Comparison? = none }
+
+// Returns none if this isn't a copy of `target`, which is what `path` leads to.
+fn Substitute.match_with(self, path: Path, target: Entry, edit memo: Memo) -> Match? {
+  if target.kind != @entry.kind { return none }
+  match target.kind {
+    :file => {
+      bytes = @compare_with_file(path, target, edit memo)
+      if bytes.contents is :same { Match { target, bytes } } else { none }
+    }
+    :folder => if @matches_folder(path) { Match { target } } else { none }
+    else => if target.device_numbers == @entry.device_numbers { Match { target } } else { none }
   }
 }
 
-// This and `check_target` each answer one question about a pair whose source is a link, or fail
-// with a Problem.
-pub fn check_name(edit pair: Pair, substitute: Substitute) {
-  pair.replacement.holds_name = substitute.holds_text(substitute.link_target)
-}
-
-pub fn check_target(edit pair: Pair, source_top: Path, substitute: Substitute, edit memo: Memo) {
-  path = path_through(source_top, pair.path)
-  if reading(:source, () => entries.resolve(path)) is some(target)
-      and substitute.matches(edit pair, path, target, edit memo) {
-    pair.replacement.is_target = true
-    pair.source = :present(target)
-  } else {
-    pair.replacement.is_target = false
+// A question that fails is noted as a problem, and doesn't stop the others from being asked.
+fn ask(edit pair: Pair, question: fn() -> Bool fails Problem) -> Bool? {
+  question() catch problem {
+    pair.note(problem)
+    return none
   }
 }
 
-// Finds out whether the link leads to what replaced it. This comes after `check_target`.
-pub fn check_lead(edit pair: Pair, source_top: Path, substitute: Substitute) {
-  // A target that was read and is another file is elsewhere, which saves following it again.
-  if pair.source.of_kind(:file) is some(target) and target.id != substitute.entry.id { return }
-
-  pair.replacement.lead = :untold  // It stays so if the rest fails.
+// Records what replaced the pair's link. If that's the link's target, the target becomes the pair's
+// source, so that the rest of the program compares it with the copy.
+pub fn judge(edit pair: Pair, substitute: Substitute, source_top: Path, edit memo: Memo) {
   path = path_through(source_top, pair.path)
-  leads_here = reading(:source, () => substitute.is_reached_by(path))
-  pair.replacement.lead = if leads_here { :here } else { :elsewhere }
+  holds_name = ask(edit pair, () => substitute.holds_name())
+
+  var matched: Match? = none
+  is_target = ask(edit pair, () => {
+    target = reading(:source, () => entries.resolve(path)) else return false
+    matched = substitute.match_with(path, target, edit memo)
+    matched is not none
+  })
+
+  // A target that was read and is another file is elsewhere, which saves following the link again.
+  is_other_file =
+    matched is some(found) and found.target.kind is :file and found.target.id != substitute.entry.id
+  leads_here = ask(edit pair, () => {
+    not is_other_file and reading(:source, () => substitute.is_reached_by(path))
+  })
+
+  lead: Lead = match leads_here {
+    some(true) => :here
+    some(false) => :elsewhere
+    none => :untold
+  }
+
+  pair.replacement = Replacement { is_target, holds_name, lead }
+  Match { target, bytes } = matched else return
+  pair.source = :present(target)
+  if bytes is some(same) {
+    (pair.contents, pair.source_endings) = (same.contents, same.source_endings)
+  }
 }

@@ -100,10 +100,10 @@ test "a device is a link's target only if it has the target's numbers" {
   null = Entry { ..samples.entry(:char_device), device_numbers: (1, 3) }
   folder = io.Folder.open_to_read(".")
   substitute = Substitute { folder, name: "l", entry: null, link_target: copy "target".bytes }
-  var pair = samples.pair(), memo = Memo.new()
-  expect substitute.matches(edit pair, "target", null, edit memo)
+  var memo = Memo.new()
+  expect substitute.match_with("target", null, edit memo) is not none
   zero = Entry { ..null, device_numbers: (1, 5) }
-  expect not substitute.matches(edit pair, "target", zero, edit memo)
+  expect substitute.match_with("target", zero, edit memo) is none
 }
 
 test "a loop of links that was replaced is unknown" {

@@ -18,13 +18,11 @@ type Level {
   subfolders: List<(Text, Size)> = [],  // the name and the pair of each that's left, last first
 }
 
-fn note(edit pair: Pair, problem: Problem) { pair.problems.push_unique(problem) }
-
 // Opens one side of a pair, if that's a regular file.
 fn open_side(edit pair: Pair, tree: Tree, open: fn() -> io.File fails io.Error) -> Input? {
   entry = try pair.side(tree).of_kind(:file)
   file = open() catch e {
-    note(edit pair, Problem { tree, reason: e.reason })
+    pair.note(Problem { tree, reason: e.reason })
     return none
   }
 
@@ -33,7 +31,7 @@ fn open_side(edit pair: Pair, tree: Tree, open: fn() -> io.File fails io.Error) 
 
 fn read_side(edit pair: Pair, input: Input?, edit memo: Memo) {
   file = input else return
-  memo.check_readable(file) catch problem { note(edit pair, problem) }
+  memo.check_readable(file) catch problem { pair.note(problem) }
 }
 
 // Lists one side of a pair, if that's a folder. It may have changed since it was looked up, so the
@@ -47,7 +45,7 @@ fn list_side(edit pair: Pair, tree: Tree, location: Location?) -> Listing? {
     pair.side(tree) = :present(entry)
     entries.list(folder.open(), entry)
   } catch e {
-    note(edit pair, Problem { tree, reason: e.reason })
+    pair.note(Problem { tree, reason: e.reason })
     return none
   }
 }
@@ -87,7 +85,7 @@ fn Level.look_up(self, edit pair: Pair, tree: Tree, name: Str) -> Side {
   listing = @listing(tree) else return :absent
   if not listing.names.has(name) { return :absent }
   entry = entries.look_up(listing.folder, name) catch e {
-    note(edit pair, Problem { tree, reason: e.reason })
+    pair.note(Problem { tree, reason: e.reason })
     return :unreadable
   }
 
@@ -103,23 +101,14 @@ fn Level.compare(self, edit pair: Pair, name: Str, source_top: Path, edit memo: 
   source = open_side(edit pair, :source, () => @folder(:source).open(name))
   copied = open_side(edit pair, :copied, () => @folder(:copied).open(name))
   if source is some(original) and copied is some(duplicate) {
-    compare_files(edit pair, original, duplicate, edit memo) catch problem {
-      note(edit pair, problem)
-    }
+    compare_files(edit pair, original, duplicate, edit memo) catch problem { pair.note(problem) }
   }
 
   if pair.source.of_kind(:link) is some(link)
       and pair.copied is :present(entry)
       and entry.kind is not :link {
     substitute = Substitute { folder: @folder(:copied), name, entry, link_target: link.target }
-    replacements.check_name(edit pair, substitute) catch problem { note(edit pair, problem) }
-    replacements.check_target(edit pair, source_top, substitute, edit memo) catch problem {
-      note(edit pair, problem)
-    }
-
-    replacements.check_lead(edit pair, source_top, substitute) catch problem {
-      note(edit pair, problem)
-    }
+    replacements.judge(edit pair, substitute, source_top, edit memo)
   }
 
   // Files that don't match haven't been read to their ends, and a bad block may be why they don't.
@@ -207,7 +196,7 @@ fn describe_top(top: Path) -> Entry {
 fn look_up_top(edit pair: Pair, tree: Tree, top: Path) -> Side {
   entry = describe_top(top) catch e {
     if e.reason is :missing | :not_folder | :not_file | :invalid { fail e }
-    note(edit pair, Problem { tree, reason: e.reason })
+    pair.note(Problem { tree, reason: e.reason })
     return :unreadable
   }
 
