@@ -3,7 +3,7 @@ import system { FileKind, FileTime }
 import ./conversions { Conversion }
 import ./facts { is_changed, is_kept, is_singled_out }
 import ./meanings { is_false_of, would_make }
-import ./pairs { Aspect, Entry, Mode, Pair, Replacement, Role, Tree }
+import ./pairs { Answer, Aspect, Entry, Mode, Pair, Role, Tree }
 
 // A statement that every entry in the scope has undergone the effect.
 pub data Cause { effect: Effect, scope: Scope = :everything }
@@ -100,8 +100,8 @@ fn Effect.fit(self, pair: Pair) -> Fit {
   :present(copied) = pair.copied else return :silent
   match self {
     :left_out | :added => panic("these were answered above")
-    :link_followed => fit_of_replacement(pair, pair.replacement.is_target)
-    :link_stored_as_text => fit_of_replacement(pair, pair.replacement.holds_name)
+    :link_followed => fit_of_replacement(pair, pair.replacement?.is_target)
+    :link_stored_as_text => fit_of_replacement(pair, pair.replacement?.holds_name)
     :cut_to(size) if source.size > size =>
       exact_if(pair.contents is :cut_short and copied.size == size)
     :cut_to(0) if copied.size > 0 => :contrary
@@ -136,11 +136,15 @@ fn fit_of_absence(pair: Pair, absent_from: Tree) -> Fit {
   if pair.differs(:names) or pair.is_top() { :silent } else { :contrary }
 }
 
-fn fit_of_replacement(pair: Pair, is_expected: Bool?) -> Fit {
-  // Nothing was copied if the link leads to what replaced it, and the user has to see that.
-  if is_expected == true and pair.replacement.lead is :here { return :silent }
-  if is_expected is some(answer) { return exact_if(answer) }
-  if pair.source.has_kind(:link) and pair.copied.has_kind(:link) { :contrary } else { :silent }
+// `is_expected` is none if no link was replaced here.
+fn fit_of_replacement(pair: Pair, is_expected: Answer?) -> Fit {
+  match is_expected {
+    none => if pair.source.has_kind(:link) { :contrary } else { :silent }
+    // Nothing was copied if the link leads to what replaced it, and the user has to see that.
+    some(:yes) => if pair.replacement?.leads_here == :yes { :silent } else { :exact }
+    some(:no) => :contrary
+    some(:untold) => :silent
+  }
 }
 
 fn fit_of_bits(source: Entry, copied: Entry, stripped: Mode, added: Mode) -> Fit {
@@ -204,13 +208,13 @@ pub proof fn every_link_is_counted(effect: Effect, pair: Pair) {
   require effect is :link_followed | :link_stored_as_text
   require pair.source.has_kind(:link) and not pair.is_in_lone_folder
   require pair.copied is not :unreadable
-  require if pair.copied is :present(copied) and copied.kind != :link {
-    pair.replacement.is_target is not none
-      and pair.replacement.holds_name is not none
-      and pair.replacement.lead is not :here
+  require if pair.replacement is some(found) {
+    not pair.copied.has_kind(:link)
+      and found.is_target is not :untold
+      and found.holds_name is not :untold
+      and found.leads_here is not :yes
   }
 
-  require if pair.copied.has_kind(:link) { pair.replacement == Replacement {} }
   claim Cause { effect }.explains(pair) or Cause { effect }.is_contradicted_by(pair)
 }
 

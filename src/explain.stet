@@ -123,7 +123,7 @@ pub proof fn link_to_its_replacement_is_left_over(
   at: Size,
 ) {
   require is_full_account(explanation, pairs) and explanation.aspect is :kinds and at < pairs.size
-  require pairs[at].replacement.lead is :here and pairs[at].differs(:kinds)
+  require pairs[at].replacement?.leads_here == :yes and pairs[at].differs(:kinds)
   claim every finding in explanation.findings { not finding.explained.has(at) }
   claim explanation.leftovers.has(at)
 }

@@ -7,7 +7,7 @@ spec fn matches(aspect: Aspect, pair: Pair) -> Bool {
   :present(copied) = pair.copied else return false
   match aspect {
     :names => true
-    :kinds => source.kind == copied.kind and pair.replacement.is_target != true
+    :kinds => source.kind == copied.kind and pair.replacement?.is_target != :yes
     :contents if source.kind == :file => pair.contents is :same
     :contents => source.device_numbers == copied.device_numbers
     :modes => source.mode == copied.mode
@@ -38,7 +38,7 @@ pub spec fn is_unread(aspect: Aspect, pair: Pair) -> Bool {
   if aspect is :names or pair.source is :absent or pair.copied is :absent { return false }
   :present(source) = pair.source else return true
   :present(copied) = pair.copied else return true
-  if source.kind == :link and copied.kind != :link and pair.replacement.is_target is none {
+  if source.kind != copied.kind and pair.replacement?.is_target == :untold {
     has_contents = copied.kind is :file | :char_device | :block_device
     return aspect is :modes | :owners | :groups | :times or (aspect is :contents and has_contents)
   }
@@ -73,7 +73,7 @@ spec fn is_set_id(aspect: Aspect, pair: Pair) -> Bool {
 
 // Whether a difference in this aspect is for the user to see, whatever cause would have made it.
 pub spec fn is_singled_out(aspect: Aspect, pair: Pair) -> Bool {
-  is_set_id(aspect, pair) or (aspect is :kinds and pair.replacement.lead is :here)
+  is_set_id(aspect, pair) or (aspect is :kinds and pair.replacement?.leads_here == :yes)
 }
 
 // Whether emptying the source's folder here would empty the copy's. What replaced a link is left
@@ -84,7 +84,7 @@ pub spec fn is_only_copy(pair: Pair) -> Bool {
   source.kind == :folder
     and source.id.device == copied.id.device
     and source.id.inode == copied.id.inode
-    and pair.replacement.is_target != true
+    and pair.replacement?.is_target != :yes
     and not pair.is_behind_link
 }
 

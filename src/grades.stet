@@ -55,7 +55,7 @@ spec fn is_faithful(pair: Pair) -> Bool {
     and not is_only_copy(pair)
     and source.kind == copied.kind
     and source.kind != :unknown
-    and pair.replacement.is_target != true
+    and pair.replacement?.is_target != :yes
     and pair.sharing.parted_from is none
     and pair.sharing.joined_to is none
     and source.owner == copied.owner
@@ -81,7 +81,7 @@ spec fn looks_alike(pair: Pair) -> Bool {
     and pair.copied is not :absent
     and (pair.source is :unreadable or pair.copied is :unreadable or pair.source == pair.copied)
     and pair.contents is :unread | :same
-    and pair.replacement.is_target is none
+    and pair.replacement?.is_target != :yes
     and pair.sharing.parted_from is none
     and pair.sharing.joined_to is none
 }
@@ -128,7 +128,7 @@ pub proof fn new_owner_is_never_identical(pairs: [Pair], pair: Pair) {
 // If what replaced a link was never held against that link's target, whichever of them couldn't be
 // read, nothing that it has is called preserved.
 pub proof fn uncompared_is_never_preserved(pairs: [Pair], pair: Pair, aspect: Aspect) {
-  require pairs.has(pair) and pair.source.has_kind(:link) and pair.replacement.is_target is none
+  require pairs.has(pair) and pair.source.has_kind(:link) and pair.replacement?.is_target == :untold
   require pair.copied is :present(copied) and copied.kind != :link
   require aspect is :modes | :owners | :groups | :times
     or (aspect is :contents and pair.copied.has_kind(:file))

@@ -26,8 +26,8 @@ pub spec fn would_make(effect: Effect, aspect: Aspect, pair: Pair) -> Bool {
   :present(source) = pair.source else return false
   :present(copied) = pair.copied else return false
   match (aspect, effect) {
-    (:kinds, :link_followed) => pair.replacement.is_target == true
-    (:kinds, :link_stored_as_text) => pair.replacement.holds_name == true
+    (:kinds, :link_followed) => pair.replacement?.is_target == :yes
+    (:kinds, :link_stored_as_text) => pair.replacement?.holds_name == :yes
     (:contents, :cut_to(size)) =>
       pair.contents is :cut_short and copied.size == size and size < source.size
     (:contents, :lf_to_crlf) => pair.source_endings.has_lf and pair.contents is :now_crlf
@@ -66,10 +66,10 @@ pub spec fn is_false_of(effect: Effect, aspect: Aspect, pair: Pair) -> Bool {
   }
 
   :present(copied) = pair.copied else return false
-  is_still_link = source.kind == :link and copied.kind == :link
+  is_still_link = source.kind == :link and pair.replacement is none
   not would_make(effect, aspect, pair) and match effect {
-    :link_followed => is_still_link or pair.replacement.is_target is not none
-    :link_stored_as_text => is_still_link or pair.replacement.holds_name is not none
+    :link_followed => is_still_link or pair.replacement?.is_target == :no
+    :link_stored_as_text => is_still_link or pair.replacement?.holds_name == :no
     :cut_to(size) => source.size > size or (size == 0 and copied.size > 0)
     :lf_to_crlf => pair.source_endings.has_lf
     :crlf_to_lf => pair.source_endings.has_crlf

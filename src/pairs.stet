@@ -48,12 +48,15 @@ pub data Sharing {
   joined_to: Size? = none,
 }
 
-// Whether a link leads to, or into, the very entry that replaced it.
-pub type Lead = elsewhere | here | untold
+// An answer is untold if what would settle it couldn't be read.
+pub type Answer = yes | no | untold
 
 // What the copy has in place of a link. One file can be both its target and that target's name.
-// Each of those is none if the link wasn't replaced, or if what would settle it couldn't be read.
-pub data Replacement { is_target: Bool? = none, holds_name: Bool? = none, lead: Lead = :elsewhere }
+pub data Replacement {
+  is_target: Answer,   // it matches what the link leads to
+  holds_name: Answer,  // it's a file whose text is the name of the link's target
+  leads_here: Answer,  // the link leads to, or into, this very entry
+}
 
 pub data Pair {
   path: Text,  // from the top of the trees, which is itself "."
@@ -62,7 +65,7 @@ pub data Pair {
   contents: Contents = :unread,
   source_endings: LineEndings = LineEndings {},
   sharing: Sharing = Sharing {},
-  replacement: Replacement = Replacement {},
+  replacement: Replacement? = none,  // if the source has a link, and the copy has another kind
   dangles: Bool? = none,             // of the source's link, if that was asked and could be told
   is_empty_in_source: Bool = false,  // of a folder
   is_in_lone_folder: Bool = false,   // only one tree has the folder that it's in
@@ -78,7 +81,7 @@ pub fn Pair.note(edit self, problem: Problem) { @problems.push_unique(problem) }
 
 // Whether the copy has a link's target in its place. The pair's `source` then describes that
 // target, so that its mode, owner, group and time are compared too.
-pub fn Pair.is_followed_link(self) -> Bool { @replacement.is_target == true }
+pub fn Pair.is_followed_link(self) -> Bool { @replacement?.is_target == :yes }
 
 // The things that a copy can preserve. A difference is one aspect of one pair.
 pub table Aspect | title: Str {
@@ -133,7 +136,7 @@ pub fn Pair.outcome(self, aspect: Aspect) -> Outcome {
   // The mode of a folder says nothing about the file that took its place. But what took a link's
   // place may be its target, if that couldn't be found out.
   if source.kind != copied.kind {
-    may_be_target = source.kind is :link and @replacement.is_target is none
+    may_be_target = @replacement?.is_target == :untold
     return match aspect {
       :kinds => :differs
       :modes | :owners | :groups | :times if may_be_target => :unknown

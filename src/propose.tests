@@ -1,6 +1,6 @@
 import system { FileTime }
 import ./explain { explain }
-import ./pairs { Contents, Entry, LineEndings, Replacement, Sharing }
+import ./pairs { Contents, Entry, LineEndings, Sharing }
 import ./samples { entry, extra, kept, missing, with_modes, with_targets, with_times }
 import ./wording
 
@@ -107,7 +107,7 @@ test "kinds that were skipped" {
 }
 
 test "a link that was replaced by its target wasn't left out" {
-  replaced = Pair { ..kept("l"), replacement: Replacement { is_target: true } }
+  replaced = samples.followed("l")
   expect found_among_others(
     repeated(2, missing("a", :link)) + [missing("b", :link), missing("c", :link), replaced]
   ) == ["Every link was left out +4 -1"]

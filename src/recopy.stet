@@ -9,7 +9,7 @@ import ./pairs { Aspect, Pair }
 spec fn is_wanted(pair: Pair) -> Bool {
   pair.source is not :absent
     and not pair.is_behind_link
-    and pair.replacement.lead is :elsewhere
+    and pair.replacement?.leads_here is none | some(:no)
     and any aspect in Aspect.all { is_changed(aspect, pair) }
 }
 
@@ -20,7 +20,7 @@ fn needs_copying(pair: Pair) -> Bool {
   if pair.source is :absent or pair.is_behind_link { return false }
 
   // Copying a link over what it leads to would destroy that.
-  if pair.replacement.lead is not :elsewhere { return false }
+  if pair.replacement is some(found) and found.leads_here is not :no { return false }
   Aspect.all.any(aspect => pair.differs(aspect))
 }
 
@@ -57,7 +57,7 @@ pub fn render(pairs: [Pair]) -> List<u8> {
 // Nothing is left out whose loss would hurt: an entry that the copy lacks, or a damaged file.
 pub proof fn lost_data_is_listed(pairs: [Pair], pair: Pair) {
   require pairs.has(pair) and pair.source is not :absent and not pair.is_behind_link
-  require pair.replacement.lead is :elsewhere
+  require pair.replacement?.leads_here is none | some(:no)
   require pair.copied is :absent
     or (pair.source.has_kind(:file)
       and pair.copied.has_kind(:file)
@@ -68,7 +68,7 @@ pub proof fn lost_data_is_listed(pairs: [Pair], pair: Pair) {
 // Nobody is told to copy a link over an entry that it leads to, or may.
 pub proof fn only_copy_is_never_listed(pairs: [Pair], path: List<u8>) {
   require every pair in pairs {
-    if raw_name_bytes(pair.path) == path { pair.replacement.lead is :here | :untold }
+    if raw_name_bytes(pair.path) == path { pair.replacement?.leads_here is some(:yes | :untold) }
   }
 
   claim not paths(pairs).has(path)

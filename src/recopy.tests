@@ -1,5 +1,4 @@
-import ./pairs { Replacement }
-import ./samples { extra, kept, missing }
+import ./samples { extra, followed, kept, missing }
 
 expect render([kept("."), kept("a"), extra("b")]) == []
 
@@ -25,6 +24,6 @@ test "an entry that can't be looked up is listed only if the copy lacks it" {
 }
 
 test "a link that was replaced by its target is listed, but nothing below it is" {
-  link = Pair { ..kept("l", :folder), replacement: Replacement { is_target: true } }
+  link = followed("l", :folder)
   expect render([link, Pair { ..missing("l/x"), is_behind_link: true }]) == "l\0".bytes
 }

@@ -7,7 +7,7 @@ import ./contents { Comparison, Input }
 import ./entries { reading }
 import ./follow { last_reached, path_through }
 import ./memo { Memo }
-import ./pairs { Entry, Lead, Pair, Problem, Replacement }
+import ./pairs { Answer, Entry, Pair, Problem, Replacement }
 import ./places
 
 // What the copy has in a link's place, and the target that the link names.
@@ -73,16 +73,20 @@ fn Substitute.match_with(self, path: Path, target: Entry, edit memo: Memo) -> Ma
 }
 
 // A question that fails is noted as a problem, and doesn't stop the others from being asked.
-fn ask(edit pair: Pair, question: fn() -> Bool fails Problem) -> Bool? {
-  question() catch problem {
+fn ask(edit pair: Pair, question: fn() -> Bool fails Problem) -> Answer {
+  is_so = question() catch problem {
     pair.note(problem)
-    return none
+    return :untold
   }
+
+  if is_so { :yes } else { :no }
 }
 
 // Records what replaced the pair's link. If that's the link's target, the target becomes the pair's
 // source, so that the rest of the program compares it with the copy.
 pub fn judge(edit pair: Pair, substitute: Substitute, source_top: Path, edit memo: Memo) {
+  claim pair.replacement is not none and pair.copied == old pair.copied
+
   path = path_through(source_top, pair.path)
   holds_name = ask(edit pair, () => substitute.holds_name())
 
@@ -100,13 +104,7 @@ pub fn judge(edit pair: Pair, substitute: Substitute, source_top: Path, edit mem
     not is_other_file and reading(:source, () => substitute.is_reached_by(path))
   })
 
-  lead: Lead = match leads_here {
-    some(true) => :here
-    some(false) => :elsewhere
-    none => :untold
-  }
-
-  pair.replacement = Replacement { is_target, holds_name, lead }
+  pair.replacement = Replacement { is_target, holds_name, leads_here }
   Match { target, bytes } = matched else return
   pair.source = :present(target)
   if bytes is some(same) {

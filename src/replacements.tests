@@ -168,9 +168,9 @@ test "a link leads to what replaced it through a second mount of the copy" {
   make_folder("mounted")
   make_hard_link("mounted/l", "c/l")
   make_link("s/l", "../mounted/l")
-  expect pair_at("l").replacement.lead is :elsewhere
+  expect pair_at("l").replacement?.leads_here == :no
 
   var twice = Mounts {}
   for path in ["c", "mounted"] { twice.renumber(path, device: 101, inode: 2) }
-  with FileInfo = take twice { expect pair_at("l").replacement.lead is :here }
+  with FileInfo = take twice { expect pair_at("l").replacement?.leads_here == :yes }
 }

@@ -13,16 +13,14 @@ fn describe_side(side: Side) -> Str {
 
 fn describe_kinds(pair: Pair) -> Text {
   now = describe_side(pair.copied)
-  if pair.replacement.lead is :here {
-    preposition = if pair.copied.has_kind(:folder) { "into" } else { "to" }
-    return "link became the {now} that it leads {preposition}"
-  }
-
-  match (pair.replacement.is_target, pair.replacement.holds_name) {
-    (some(true), _) => "link became a {now} that matches its target"
-    (_, some(true)) => "link became a file that holds its target's name"
-    (some(false), _) => "link became a {now} that doesn't match its target"
-    (none, _) => "{describe_side(pair.source)} became a {now}"
+  found = pair.replacement else return "{describe_side(pair.source)} became a {now}"
+  preposition = if pair.copied.has_kind(:folder) { "into" } else { "to" }
+  match (found.leads_here, found.is_target, found.holds_name) {
+    (:yes, _, _) => "link became the {now} that it leads {preposition}"
+    (_, :yes, _) => "link became a {now} that matches its target"
+    (_, _, :yes) => "link became a file that holds its target's name"
+    (_, :no, _) => "link became a {now} that doesn't match its target"
+    (_, :untold, _) => "link became a {now}"
   }
 }
 
@@ -135,7 +133,7 @@ fn unknown_lines(pair: Pair) -> List<Text> {
 
   pair.problems.map(problem => {
     // A link that was looked up has been read, so all that can fail after that is its target.
-    is_target = problem.tree is :source and (pair.source.has_kind(:link) or pair.is_followed_link())
+    is_target = problem.tree is :source and pair.replacement is not none
     what = if is_target { "link's target" } else { describe_side(pair.side(problem.tree)) }
     "{spelling.name(pair.path)}: can't read the {what} in the {problem.tree.title}: {problem.reason}"
   })

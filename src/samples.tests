@@ -1,6 +1,6 @@
 // Entries and pairs for the tests that need no disk.
 import system { FileKind, FileTime }
-import ./pairs { Entry, FileId, Mode, Pair }
+import ./pairs { Entry, FileId, Mode, Pair, Replacement }
 
 pub fn entry(kind: FileKind = :file, mode: Mode = 0o644, nanos: Int = 0) -> Entry {
   Entry { kind, mode, owner: 0, group: 0, modified: FileTime.from_nanos(nanos) }
@@ -26,6 +26,14 @@ pub fn missing(path: Str, kind: FileKind = :file) -> Pair {
 }
 
 pub fn extra(path: Str) -> Pair { Pair { ..kept(path), source: :absent } }
+
+// A link that was replaced by its target, which is of this kind.
+pub fn followed(path: Str, kind: FileKind = :file) -> Pair {
+  Pair {
+    ..kept(path, kind),
+    replacement: Replacement { is_target: :yes, holds_name: :no, leads_here: :no },
+  }
+}
 
 pub fn with_targets(source: [u8], copied: [u8]) -> Pair {
   pair(Entry { ..entry(:link), target: source }, Entry { ..entry(:link), target: copied })

@@ -120,6 +120,11 @@ fn Level.compare(self, edit pair: Pair, name: Str, source_top: Path, edit memo: 
 
 // Finds out all about one name, but for what's below it.
 fn Level.examine(self, name: Str, source_top: Path, edit memo: Memo) -> Pair {
+  // The rest of the program goes by `replacement` to tell whether a link was replaced.
+  claim (result.replacement is not none)
+    == (result.is_followed_link()
+      or (result.source.has_kind(:link) and result.copied is :present(now) and now.kind != :link))
+
   path = if @path == "." { "{name}" } else { "{@path}/{name}" }
   is_in_lone_folder = @source is none or @copied is none
   var pair = Pair {
