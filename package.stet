@@ -8,4 +8,4 @@ limits src/main.stet
   // let the program write to the trees.
   may edit $--list
   only src/follow may use system.any_path
-  only src/outside may use file_details.resolve_link, system.Path.parent
+  only src/list_file may use file_details.resolve_link, system.Path.parent

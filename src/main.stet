@@ -3,8 +3,8 @@ import cli
 import io
 import ./explain { explain }
 import ./grades
-import ./outputs
-import ./outside
+import ./list_file
+import ./output_streams
 import ./pairs { Aspect, Pair }
 import ./propose { propose }
 import ./recopy
@@ -13,9 +13,9 @@ import ./walk
 
 // Nothing is ever written to either tree. The only file that's saved is the one that --list names,
 // and only once both trees have been walked.
-claim never uses files except [files.read, outside.save]
+claim never uses files except [files.read, list_file.save]
 
-claim before outside.save(file, _, source_top, copied_top, pairs) {
+claim before list_file.save(file, _, source_top, copied_top, pairs) {
   walk.walk(source_top, copied_top) returned pairs
     and any cli.read<Options>(_, _, _, _, _) returned options {
       options.list is some(list) and file == list.path()
@@ -53,12 +53,12 @@ fn print_report(text: Str) -> Bool {
 fn save_list(options: Options, pairs: [Pair]) -> Bool {
   file = options.list else return true
   list = recopy.render(pairs)
-  outside.save(file.path(), list, options.source.path(), options.copied.path(), pairs) catch e {
+  list_file.save(file.path(), list, options.source.path(), options.copied.path(), pairs) catch e {
     match e {
       io.Error(failure) => Log.line("faithful: the list wasn't saved: {failure}")
-      outside.InTree(inside) =>
+      list_file.InTree(inside) =>
         Log.line("faithful: the list wasn't saved: FILE is inside the {inside.tree.title}")
-      outputs.InUse(used) =>
+      output_streams.InUse(used) =>
         Log.line("faithful: the list wasn't saved: FILE is where {used.stream.title} goes")
     }
 
@@ -84,14 +84,14 @@ fn main() -> u8 {
   claim after cli.read<Options>(_, _, _, _, _) returned options {
     if result != trouble and options.list is not none {
       any walk.walk(_, _) returned found {
-        any outside.save(_, saved, _, _, _) returned _ { saved == recopy.render(found) }
+        any list_file.save(_, saved, _, _, _) returned _ { saved == recopy.render(found) }
       }
     }
   }
 
   // There's no verdict only if a step failed.
   claim if result == trouble {
-    cli.read<Options> failed or walk.walk failed or io.write_stdout failed or outside.save failed
+    cli.read<Options> failed or walk.walk failed or io.write_stdout failed or list_file.save failed
   }
 
   options = cli.read<Options>("faithful") catch e { return cli.report(e) }

@@ -8,7 +8,7 @@ import ./entries { reading }
 import ./follow { last_reached, path_through }
 import ./memo { Memo }
 import ./pairs { Answer, Entry, Pair, Problem, Replacement }
-import ./places
+import ./real_paths
 
 // What the copy has in a link's place, and the target that the link names.
 pub data Substitute { folder: read io.Folder, name: Str, entry: Entry, link_target: List<u8> }
@@ -27,11 +27,11 @@ fn Substitute.is_reached_by(self, path: Path) -> Bool {
   target = system.decode_file_name(@link_target)
   reached =
     last_reached(if target.starts_with("/") { target } else { path.display() }) else return false
-  places.steps(reached).any(step => {
+  real_paths.steps(reached).any(step => {
     step.name == @name
       and step.is_in(
         entries.describe(@folder).id,
-        () => places.real_path_of(@folder.handle, @folder.name),
+        () => real_paths.real_path_of(@folder.handle, @folder.name),
       )
   })
 }

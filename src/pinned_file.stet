@@ -5,26 +5,26 @@ import system { OpenFile }
 import unix { FileInfo, Metadata }
 
 // The last name of `path`, in the folder that the rest of it led to when this was opened.
-pub type Slot {
+pub type PinnedFile {
   pub readonly folder: OpenFile,
   pub readonly name: List<u8>,
   pub readonly path: Path,
 }
 
-pub fn Slot.open(path: Path) -> Slot {
+pub fn PinnedFile.open(path: Path) -> PinnedFile {
   claim before Disk.open_to_change(at) { at is :path(opened) and opened == path }
   claim if succeeds { path.name()?.bytes == result.name }
 
   name = path.name() else fail io.error(path, :invalid)
   if path.display().ends_with("/") { fail io.error(path, :invalid) }
   match Disk.open_to_change(:path(path)) {
-    :ok(folder) => Slot { folder, name: name.bytes, path }
+    :ok(folder) => PinnedFile { folder, name: name.bytes, path }
     :failed(reason) => fail io.error(path, reason)
   }
 }
 
 // Describes what a save would replace, if anything.
-pub fn Slot.occupant(self) -> Metadata? {
+pub fn PinnedFile.occupant(self) -> Metadata? {
   match FileInfo.stat(@folder.entry(@name), false) {
     :ok(metadata) => metadata
     :failed(:missing) => none
@@ -33,7 +33,7 @@ pub fn Slot.occupant(self) -> Metadata? {
 }
 
 // Replaces the file whole or not at all, as `io.save` does. It fails if the name is a link.
-pub fn Slot.save(self, bytes: [u8]) {
+pub fn PinnedFile.save(self, bytes: [u8]) {
   claim before Disk.draft(folder, name, _, _) { folder == @folder and name == @name }
   claim before Disk.publish(_, _, _) {
     any io.File.add(_, added) returned _ { added == bytes }
@@ -72,7 +72,7 @@ fn publish(draft: io.File) {
 }
 
 // Where a folder can't be synced, syncing the renamed file is the best that can be done.
-fn Slot.sync_name(self, file: io.File) {
+fn PinnedFile.sync_name(self, file: io.File) {
   match Disk.sync(@folder, whole: true) {
     :done => {}
     :failed(:unsupported | :invalid) => file.sync()

@@ -4,10 +4,10 @@ import file_details
 import io
 import system
 import ./entries
-import ./outputs
+import ./output_streams
 import ./pairs { FileId, Pair, Tree }
-import ./places
-import ./slots { Slot }
+import ./pinned_file { PinnedFile }
+import ./real_paths
 
 // Saving the file would have changed this tree.
 pub data InTree { tree: Tree }
@@ -20,18 +20,18 @@ fn was_met(pairs: [Pair], tree: Tree, id: FileId) -> Bool {
   })
 }
 
-// Whether the slot is in a folder that the walk met, as a second mount of one is, or anywhere below
+// Whether the file is in a folder that the walk met, as a second mount of one is, or anywhere below
 // the top. That's the top that was walked, wherever its path leads by now.
-fn is_in_tree(slot: Slot, tree: Tree, top: Path, pairs: [Pair]) -> Bool {
-  if was_met(pairs, tree, entries.describe(slot.folder).id) { return true }
+fn is_in_tree(pinned: PinnedFile, tree: Tree, top: Path, pairs: [Pair]) -> Bool {
+  if was_met(pairs, tree, entries.describe(pinned.folder).id) { return true }
 
   top_id = match pairs[0].side(tree) {
     :present(entry) => entry.id
     :absent | :unreadable => entries.resolve(top)?.id else fail io.error(top, :missing)
   }
 
-  folder = places.real_path_of(slot.folder, slot.path.display())
-  places.steps("{folder}/{system.decode_file_name(slot.name)}")
+  folder = real_paths.real_path_of(pinned.folder, pinned.path.display())
+  real_paths.steps("{folder}/{system.decode_file_name(pinned.name)}")
     .any(step => step.is_in(top_id, () => io.real_path(top)))
 }
 
@@ -44,9 +44,9 @@ spec fn is_checked(path: Path, file: Path, source_top: Path, copied_top: Path) -
 
 // `pairs` is what the walk of the two tops found. It fails if it can't tell where the file is.
 pub fn save(file: Path, bytes: [u8], source_top: Path, copied_top: Path, pairs: [Pair]) {
-  claim never uses files except [files.read, io.save, Slot.open, Slot.save]
+  claim never uses files except [files.read, io.save, PinnedFile.open, PinnedFile.save]
   claim before io.save(path, _, _) { is_checked(path, file, source_top, copied_top) }
-  claim before Slot.open(path) { is_checked(path, file, source_top, copied_top) }
+  claim before PinnedFile.open(path) { is_checked(path, file, source_top, copied_top) }
 
   // A path may lead somewhere else each time it's followed. So none is written to, unless it's a
   // name such as /dev/null, whose links are the system's own.
@@ -54,29 +54,29 @@ pub fn save(file: Path, bytes: [u8], source_top: Path, copied_top: Path, pairs: 
     path.parent()?.display() is some("/dev" | "/dev/fd" | "/dev/pts")
   }
 
-  claim before Slot.save(slot, _) {
-    is_in_tree(slot, :source, source_top, pairs) returned false
-      and is_in_tree(slot, :copied, copied_top, pairs) returned false
+  claim before PinnedFile.save(pinned, _) {
+    is_in_tree(pinned, :source, source_top, pairs) returned false
+      and is_in_tree(pinned, :copied, copied_top, pairs) returned false
   }
 
   claim before io.save(_, _, _) {
     any file_details.metadata(path, follows) returned found {
-      path == file and follows and outputs.check_apart(found) returned _
+      path == file and follows and output_streams.check_apart(found) returned _
     }
   }
 
-  claim before Slot.save(slot, _) {
-    any Slot.occupant(asked) returned found {
-      asked == slot and outputs.check_apart(found) returned _
+  claim before PinnedFile.save(pinned, _) {
+    any PinnedFile.occupant(asked) returned found {
+      asked == pinned and output_streams.check_apart(found) returned _
     }
   }
 
   claim if succeeds {
-    any Slot.save(_, saved) returned _ { saved == bytes }
+    any PinnedFile.save(_, saved) returned _ { saved == bytes }
       or any io.save(_, saved, is_durable) returned _ { saved == bytes and is_durable }
   }
 
-  outputs.check_apart(file_details.metadata(file, true))
+  output_streams.check_apart(file_details.metadata(file, true))
 
   // A save follows a link even if it dangles, and `is_within` doesn't.
   target = file_details.resolve_link(file)
@@ -95,9 +95,9 @@ pub fn save(file: Path, bytes: [u8], source_top: Path, copied_top: Path, pairs: 
   }
 
   // A link may have changed since those checks, so they're made again on the open folder.
-  slot = Slot.open(target)
-  outputs.check_apart(slot.occupant())
-  if is_in_tree(slot, :source, source_top, pairs) { fail InTree { tree: :source } }
-  if is_in_tree(slot, :copied, copied_top, pairs) { fail InTree { tree: :copied } }
-  slot.save(bytes)
+  pinned = PinnedFile.open(target)
+  output_streams.check_apart(pinned.occupant())
+  if is_in_tree(pinned, :source, source_top, pairs) { fail InTree { tree: :source } }
+  if is_in_tree(pinned, :copied, copied_top, pairs) { fail InTree { tree: :copied } }
+  pinned.save(bytes)
 }
