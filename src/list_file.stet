@@ -1,52 +1,48 @@
-// Saves a file, but never in either tree or over what's printed. This is the only way that the
-// program writes one.
+// Saves the FILE of --list, but never in either tree or over what's printed. This is the only way
+// that the program writes a file.
 import file_details
 import io
-import system
 import ./entries
 import ./output_streams
-import ./pairs { FileId, Pair, Tree }
+import ./pairs { Tree }
 import ./pinned_file { PinnedFile }
-import ./real_paths
+import ./walked_trees { WalkedTrees }
 
 // Saving the file would have changed this tree.
 pub data InTree { tree: Tree }
 
-// Whether the walk met this entry in a tree. What's behind a source's link may be anywhere.
-fn was_met(pairs: [Pair], tree: Tree, id: FileId) -> Bool {
-  pairs.any(pair => {
-    is_borrowed = tree is :source and (pair.is_followed_link() or pair.is_behind_link)
-    not is_borrowed and pair.side(tree) is :present(entry) and entry.id == id
-  })
-}
-
-// Whether the file is in a folder that the walk met, as a second mount of one is, or anywhere below
-// the top. That's the top that was walked, wherever its path leads by now.
-fn is_in_tree(pinned: PinnedFile, tree: Tree, top: Path, pairs: [Pair]) -> Bool {
-  if was_met(pairs, tree, entries.describe(pinned.folder).id) { return true }
-
-  top_id = match pairs[0].side(tree) {
-    :present(entry) => entry.id
-    :absent | :unreadable => entries.resolve(top)?.id else fail io.error(top, :missing)
+// A device or a descriptor can't be replaced, so it mustn't be another name for a tree's file.
+fn write_in_place(target: Path, bytes: [u8], trees: WalkedTrees) {
+  if entries.resolve(target) is some(entry) {
+    if trees.has_entry(:source, entry.id) { fail InTree { tree: :source } }
+    if trees.has_entry(:copied, entry.id) { fail InTree { tree: :copied } }
   }
 
-  folder = real_paths.real_path_of(pinned.folder, pinned.path.display())
-  real_paths.steps("{folder}/{system.decode_file_name(pinned.name)}")
-    .any(step => step.is_in(top_id, () => io.real_path(top)))
+  io.save(target, bytes)
+}
+
+// A link may have changed since `target` was checked, so the checks are made again on its folder,
+// once that's held open.
+fn replace_whole(target: Path, bytes: [u8], trees: WalkedTrees) {
+  pinned = PinnedFile.open(target)
+  output_streams.check_apart(pinned.occupant())
+  if trees.has_folder_of(:source, pinned) { fail InTree { tree: :source } }
+  if trees.has_folder_of(:copied, pinned) { fail InTree { tree: :copied } }
+  pinned.save(bytes)
 }
 
 // Whether this is where `file` was found to lead, and was then outside both tops.
-spec fn is_checked(path: Path, file: Path, source_top: Path, copied_top: Path) -> Bool {
+spec fn is_checked(path: Path, file: Path, trees: WalkedTrees) -> Bool {
   file_details.resolve_link(file) returned path
-    and io.is_within(path, source_top) returned false
-    and io.is_within(path, copied_top) returned false
+    and io.is_within(path, trees.source_top) returned false
+    and io.is_within(path, trees.copied_top) returned false
 }
 
-// `pairs` is what the walk of the two tops found. It fails if it can't tell where the file is.
-pub fn save(file: Path, bytes: [u8], source_top: Path, copied_top: Path, pairs: [Pair]) {
+// It also fails if it can't tell where the file is.
+pub fn save(file: Path, bytes: [u8], trees: WalkedTrees) {
   claim never uses files except [files.read, io.save, PinnedFile.open, PinnedFile.save]
-  claim before io.save(path, _, _) { is_checked(path, file, source_top, copied_top) }
-  claim before PinnedFile.open(path) { is_checked(path, file, source_top, copied_top) }
+  claim before io.save(path, _, _) { is_checked(path, file, trees) }
+  claim before PinnedFile.open(path) { is_checked(path, file, trees) }
 
   // A path may lead somewhere else each time it's followed. So none is written to, unless it's a
   // name such as /dev/null, whose links are the system's own.
@@ -55,8 +51,8 @@ pub fn save(file: Path, bytes: [u8], source_top: Path, copied_top: Path, pairs: 
   }
 
   claim before PinnedFile.save(pinned, _) {
-    is_in_tree(pinned, :source, source_top, pairs) returned false
-      and is_in_tree(pinned, :copied, copied_top, pairs) returned false
+    WalkedTrees.has_folder_of(trees, :source, pinned) returned false
+      and WalkedTrees.has_folder_of(trees, :copied, pinned) returned false
   }
 
   claim before io.save(_, _, _) {
@@ -78,26 +74,14 @@ pub fn save(file: Path, bytes: [u8], source_top: Path, copied_top: Path, pairs: 
 
   output_streams.check_apart(file_details.metadata(file, true))
 
-  // A save follows a link even if it dangles, and `is_within` doesn't.
+  // A save follows a link even if it dangles, and `has_path` doesn't.
   target = file_details.resolve_link(file)
-  if io.is_within(target, source_top) { fail InTree { tree: :source } }
-  if io.is_within(target, copied_top) { fail InTree { tree: :copied } }
+  if trees.has_path(:source, target) { fail InTree { tree: :source } }
+  if trees.has_path(:copied, target) { fail InTree { tree: :copied } }
 
-  // A device or a descriptor is written in place, so it mustn't be another name for a tree's file.
   if target.parent()?.display() is some("/dev" | "/dev/fd" | "/dev/pts") {
-    if entries.resolve(target) is some(entry) {
-      for tree in Tree.all {
-        if was_met(pairs, tree, entry.id) { fail InTree { tree } }
-      }
-    }
-
-    return io.save(target, bytes)
+    write_in_place(target, bytes, trees)
+  } else {
+    replace_whole(target, bytes, trees)
   }
-
-  // A link may have changed since those checks, so they're made again on the open folder.
-  pinned = PinnedFile.open(target)
-  output_streams.check_apart(pinned.occupant())
-  if is_in_tree(pinned, :source, source_top, pairs) { fail InTree { tree: :source } }
-  if is_in_tree(pinned, :copied, copied_top, pairs) { fail InTree { tree: :copied } }
-  pinned.save(bytes)
 }

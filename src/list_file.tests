@@ -9,7 +9,10 @@ fn make_twins() {
   for path in ["s/d/a", "c/d/a", "out/a"] { make_file(path) }
 }
 
-fn save_as(file: Path) { save(file, "list", "s", "c", walk("s", "c")) }
+fn save_as(file: Path) {
+  pairs = walk("s", "c")
+  save(file, "list", WalkedTrees { source_top: "s", copied_top: "c", pairs })
+}
 
 fn expect_refusal(file: Path, tree: Tree) {
   before = copy Fs.files

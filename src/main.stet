@@ -10,13 +10,14 @@ import ./propose { propose }
 import ./recopy
 import ./report
 import ./walk
+import ./walked_trees { WalkedTrees }
 
 // Nothing is ever written to either tree. The only file that's saved is the one that --list names,
 // and only once both trees have been walked.
 claim never uses files except [files.read, list_file.save]
 
-claim before list_file.save(file, _, source_top, copied_top, pairs) {
-  walk.walk(source_top, copied_top) returned pairs
+claim before list_file.save(file, _, trees) {
+  walk.walk(trees.source_top, trees.copied_top) returned trees.pairs
     and any cli.read<Options>(_, _, _, _, _) returned options {
       options.list is some(list) and file == list.path()
     }
@@ -52,8 +53,13 @@ fn print_report(text: Str) -> Bool {
 
 fn save_list(options: Options, pairs: [Pair]) -> Bool {
   file = options.list else return true
-  list = recopy.render(pairs)
-  list_file.save(file.path(), list, options.source.path(), options.copied.path(), pairs) catch e {
+  trees = WalkedTrees {
+    source_top: options.source.path(),
+    copied_top: options.copied.path(),
+    pairs,
+  }
+
+  list_file.save(file.path(), recopy.render(pairs), trees) catch e {
     match e {
       io.Error(failure) => Log.line("faithful: the list wasn't saved: {failure}")
       list_file.InTree(inside) =>
@@ -84,7 +90,7 @@ fn main() -> u8 {
   claim after cli.read<Options>(_, _, _, _, _) returned options {
     if result != trouble and options.list is not none {
       any walk.walk(_, _) returned found {
-        any list_file.save(_, saved, _, _, _) returned _ { saved == recopy.render(found) }
+        any list_file.save(_, saved, _) returned _ { saved == recopy.render(found) }
       }
     }
   }
