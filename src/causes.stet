@@ -40,6 +40,16 @@ pub type Scope =
   | hidden_at_top  // what a shell's * misses
   | inside_lone_folder
 
+// Tools often treat the modes, owners or times of folders and links differently from those of
+// files.
+pub const kind_scopes: List<Scope> = [:of_kind(:file), :of_kind(:folder), :of_kind(:link)]
+
+// Makes causes of the effects that are guessed for all entries, and then for each of those kinds.
+pub fn in_each_scope(guess: fn(Scope) -> List<Effect>) -> List<Cause> {
+  ([Scope.everything] + kind_scopes).flat_map(scope => guess(scope)
+    .map(effect => Cause { effect, scope }))
+}
+
 pub fn Effect.aspect(self) -> Aspect {
   match self {
     :left_out | :added => :names

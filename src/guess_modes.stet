@@ -1,5 +1,5 @@
 // Guesses what was done to the modes.
-import ./causes { Effect, Scope }
+import ./causes { Cause, Effect, Scope, in_each_scope }
 import ./explain { is_convincing }
 import ./pairs { Mode, Pair }
 import ./votes { commonest }
@@ -26,7 +26,7 @@ fn bit_by_bit(changes: Map<Change, Int>) -> Effect {
   :bits_changed(stripped, added)
 }
 
-pub fn effects(pairs: [Pair], scope: Scope) -> List<Effect> {
+fn effects(pairs: [Pair], scope: Scope) -> List<Effect> {
   var changes = Map<Change, Int>()
   for pair in pairs {
     (source, copied) = pair.compared_entries(:modes) else continue
@@ -50,3 +50,5 @@ pub fn effects(pairs: [Pair], scope: Scope) -> List<Effect> {
     else => 2
   })
 }
+
+pub fn guesses(pairs: [Pair]) -> List<Cause> { in_each_scope(scope => effects(pairs, scope)) }

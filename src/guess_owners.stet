@@ -1,8 +1,7 @@
 // Guesses what was done to the owners, or to the groups. Each of these causes is contradicted by
 // every entry that it's about and that ended up otherwise, so only the commonest outcome can be
 // shown, and trying just that one misses none.
-import system { FileKind }
-import ./causes { Cause, Effect, Scope }
+import ./causes { Cause, Effect, Scope, kind_scopes }
 import ./pairs { Pair, Role }
 import ./votes { commonest }
 
@@ -26,8 +25,6 @@ fn likeliest(changes: [Change], scope: Scope, effect_of: fn(Change) -> Effect) -
   commonest(votes, 1).map(effect => Cause { effect, scope })
 }
 
-const kinds: List<FileKind> = [:file, :folder, :link]
-
 // The order of these settles a tie.
 pub fn guesses(pairs: [Pair], role: Role) -> List<Cause> {
   changes = changes_in(pairs, role, :everything).sorted_by(change => change.before)
@@ -45,8 +42,7 @@ pub fn guesses(pairs: [Pair], role: Role) -> List<Cause> {
     :everything,
     change => :number_shifted(role, Int(change.after) - change.before),
   )
-  for kind in kinds {
-    scope = Scope.of_kind(kind)
+  for scope in kind_scopes {
     causes += likeliest(
       changes_in(pairs, role, scope),
       scope,

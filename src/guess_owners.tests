@@ -1,4 +1,5 @@
 // Holds the causes that are shown against a model that tries every sentence there could be.
+import system { FileKind }
 import ./explain { explain }
 import ./pairs { Entry }
 import ./propose { propose }

@@ -1,5 +1,5 @@
 // Guesses how the targets of links were rewritten.
-import ./causes { Effect }
+import ./causes { Cause }
 import ./pairs { Pair }
 import ./votes { commonest }
 
@@ -30,7 +30,7 @@ fn Rewrite.narrowed(self, targets: [List<u8>]) -> Rewrite {
   Rewrite { from: @from + folder, to: @to + folder }
 }
 
-pub fn effects(pairs: [Pair]) -> List<Effect> {
+pub fn guesses(pairs: [Pair]) -> List<Cause> {
   var old_targets = Map<Rewrite, List<List<u8>>>()
   for pair in pairs {
     (source, copied) = pair.compared_entries(:targets) else continue
@@ -44,5 +44,5 @@ pub fn effects(pairs: [Pair]) -> List<Effect> {
   broad = commonest(Map.of_pairs(old_targets.map((rewrite, targets) => (rewrite, targets.size))))
   narrow =
     broad.map(rewrite => rewrite.narrowed(old_targets.get(rewrite) else panic("it had votes")))
-  (broad + narrow).map(rewrite => Effect.target_rewritten(rewrite.from, rewrite.to))
+  (broad + narrow).map(rewrite => Cause { effect: :target_rewritten(rewrite.from, rewrite.to) })
 }

@@ -1,6 +1,6 @@
 // Guesses what was done to the modification times.
 import system { FileTime }
-import ./causes { Effect, Scope }
+import ./causes { Cause, Effect, Scope, in_each_scope }
 import ./conversions { Conversion, Rounding, Unit, nanos_of }
 import ./pairs { Pair }
 import ./votes { commonest }
@@ -82,7 +82,7 @@ fn one_fixed_time(changes: [Change]) -> Effect? {
   :time_reset(median, median)
 }
 
-pub fn effects(pairs: [Pair], scope: Scope) -> List<Effect> {
+fn effects(pairs: [Pair], scope: Scope) -> List<Effect> {
   var changes = List<Change>()
   for pair in pairs {
     (source, copied) = pair.compared_entries(:times) else continue
@@ -94,6 +94,8 @@ pub fn effects(pairs: [Pair], scope: Scope) -> List<Effect> {
   resets = [time_of_copying(changes), one_fixed_time(changes)].filter_map(reset => reset)
   resets + common_conversions(changes)
 }
+
+pub fn guesses(pairs: [Pair]) -> List<Cause> { in_each_scope(scope => effects(pairs, scope)) }
 
 // A span of time can be stretched over nearly anything, and a shift of days is usually the chance
 // gap between a tree that was made all at once and its copy.

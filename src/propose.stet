@@ -1,6 +1,7 @@
 // Guesses at causes. A bad guess is harmless, since `explain` tests each against the pairs, and a
 // missed one only leaves more leftovers.
-import ./causes { Cause, Effect, Scope }
+import ./causes { Cause }
+import ./guess_contents
 import ./guess_modes
 import ./guess_names
 import ./guess_owners
@@ -8,25 +9,6 @@ import ./guess_targets
 import ./guess_times
 import ./index { Index }
 import ./pairs { Aspect, Pair }
-import ./votes { commonest }
-
-// Tools often treat the modes or times of folders and links differently from those of files.
-const kind_scopes: List<Scope> = [:everything, :of_kind(:file), :of_kind(:folder), :of_kind(:link)]
-
-fn in_each_scope(guess: fn(Scope) -> List<Effect>) -> List<Cause> {
-  kind_scopes.flat_map(scope => guess(scope).map(effect => Cause { effect, scope }))
-}
-
-fn effects_on_contents(pairs: [Pair]) -> List<Effect> {
-  var cuts = Map<Effect, Int>()
-  for pair in pairs {
-    if pair.contents is :cut_short and pair.copied is :present(file) {
-      cuts.increment(:cut_to(file.size))
-    }
-  }
-
-  commonest(cuts) + [:lf_to_crlf, :crlf_to_lf]
-}
 
 // Dangling links come before the patterns of names, so that they win a tie with those. They lose a
 // tie with all links.
@@ -53,12 +35,12 @@ fn guesses(pairs: [Pair], aspect: Aspect, index: Index) -> List<Cause> {
   match aspect {
     :names => causes_of_names(pairs, index)
     :kinds => causes_of_kinds
-    :contents => effects_on_contents(pairs).map(effect => Cause { effect })
-    :modes => in_each_scope(scope => guess_modes.effects(pairs, scope))
+    :contents => guess_contents.guesses(pairs)
+    :modes => guess_modes.guesses(pairs)
     :owners => guess_owners.guesses(pairs, :owner)
     :groups => guess_owners.guesses(pairs, :group)
-    :times => in_each_scope(scope => guess_times.effects(pairs, scope))
-    :targets => guess_targets.effects(pairs).map(effect => Cause { effect })
+    :times => guess_times.guesses(pairs)
+    :targets => guess_targets.guesses(pairs)
     :sharing => [Cause { effect: :hard_link_broken }]
   }
 }
