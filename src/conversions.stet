@@ -18,6 +18,11 @@ pub type Rounding = down | up | nearest
 
 pub data Conversion { unit: Unit = :nanosecond, rounding: Rounding = :down, shift_seconds: Int = 0 }
 
+// The furthest apart that two time zones are.
+const max_zone_seconds = 26 * 3600
+
+pub fn is_within_zones(seconds: Int) -> Bool { -max_zone_seconds <= seconds <= max_zone_seconds }
+
 // A disk can hold times whose nanoseconds overflow an Int.
 pub fn nanos_of(time: FileTime) -> i128 {
   i128(time.seconds) * 1_000_000_000 + time.subsecond_nanos

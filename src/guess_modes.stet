@@ -43,12 +43,7 @@ fn effects(pairs: [Pair], scope: Scope) -> List<Effect> {
     votes.get_or_insert(:mode_forced(after), 0) += count
   }
 
-  // If several fit equally well, the likeliest is a umask, and then a disk that has no modes.
-  (commonest(votes) + [bit_by_bit(changes)]).sorted_by(effect => match effect {
-    :bits_changed(_, 0) => 0
-    :mode_forced(_) => 1
-    else => 2
-  })
+  commonest(votes) + [bit_by_bit(changes)]
 }
 
 pub fn guesses(pairs: [Pair]) -> List<Cause> { in_each_scope(scope => effects(pairs, scope)) }

@@ -39,6 +39,11 @@ fn common_scopes(pairs: [Pair], absent_from: Tree) -> List<Scope> {
 }
 
 pub fn guesses(pairs: [Pair]) -> List<Cause> {
-  common_scopes(pairs, :copied).map(scope => Cause { effect: :left_out, scope })
+  var lost = common_scopes(pairs, :copied)
+  if pairs.any(pair => pair.dangles == true and pair.copied is :absent) {
+    lost.push(:dangling_link)
+  }
+
+  lost.map(scope => Cause { effect: :left_out, scope })
     + common_scopes(pairs, :source).map(scope => Cause { effect: :added, scope })
 }

@@ -25,7 +25,6 @@ fn likeliest(changes: [Change], scope: Scope, effect_of: fn(Change) -> Effect) -
   commonest(votes, 1).map(effect => Cause { effect, scope })
 }
 
-// The order of these settles a tie.
 pub fn guesses(pairs: [Pair], role: Role) -> List<Cause> {
   changes = changes_in(pairs, role, :everything).sorted_by(change => change.before)
   var causes = likeliest(changes, :everything, change => :number_set(role, change.after))

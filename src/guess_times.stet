@@ -1,16 +1,11 @@
 // Guesses what was done to the modification times.
 import system { FileTime }
 import ./causes { Cause, Effect, Scope, in_each_scope }
-import ./conversions { Conversion, Rounding, Unit, nanos_of }
+import ./conversions { Conversion, Rounding, Unit, is_within_zones, nanos_of }
 import ./pairs { Pair }
 import ./votes { commonest }
 
 type Change { before: FileTime, after: FileTime }
-
-// The furthest apart that two time zones are.
-const max_zone_seconds = 26 * 3600
-
-fn is_within_zones(seconds: Int) -> Bool { -max_zone_seconds <= seconds <= max_zone_seconds }
 
 // Any whole second is some shift of any rounded time, so a rounding only goes with a time zone's.
 fn is_plausible(conversion: Conversion) -> Bool {
@@ -96,10 +91,3 @@ fn effects(pairs: [Pair], scope: Scope) -> List<Effect> {
 }
 
 pub fn guesses(pairs: [Pair]) -> List<Cause> { in_each_scope(scope => effects(pairs, scope)) }
-
-// A span of time can be stretched over nearly anything, and a shift of days is usually the chance
-// gap between a tree that was made all at once and its copy.
-pub fn is_last_resort(effect: Effect) -> Bool {
-  if effect is :time_converted(conversion) { return not is_within_zones(conversion.shift_seconds) }
-  effect is :time_reset(_, _)
-}

@@ -113,6 +113,14 @@ test "a link that was replaced by its target wasn't left out" {
   ) == ["Every link was left out +4 -1"]
 }
 
+test "links that more common names crowded out still win a tie with the dangling ones" {
+  crowd = List.filled_by(32, number => repeated(5, missing("n{number}"))).flat_map(pairs => pairs)
+  dangling = ["a", "b"].map(path => Pair { ..missing(path, :link), dangles: true })
+  expect found_among_others(crowd + dangling).last() == "Every link was left out +2 -0"
+  expect found_among_others(crowd + dangling + [missing("c", :link)]).last()
+    == "Every dangling link was left out +2 -0"
+}
+
 test "what went with its folder supports no other cause" {
   folders = [missing("a/.git", :folder), missing("b/.git", :folder)]
   inside = repeated(20, Pair { ..missing("a/.git/HEAD"), is_in_lone_folder: true })
