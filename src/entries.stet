@@ -1,14 +1,19 @@
-// Reads one entry of one tree. Names are looked up in open folders, so one that's
-// swapped during the run can't lead elsewhere, and a path can be of any length.
+// Reads one entry of one tree. A name is looked up in an open folder, so one that's swapped during
+// the run can't lead elsewhere, and a tree can be of any depth. The tops and the targets of links
+// have only a Path. That's followed anew each time, through any links, and its length is limited.
 import file_details { Opened }
 import io
 import system { FileTime }
 import unix { FileInfo, Metadata }
 import ./pairs { Entry, FileId, Problem, Tree }
 
+pub fn problem_in(tree: Tree, failure: io.Error) -> Problem {
+  Problem { tree, reason: failure.reason }
+}
+
 // Runs a step that reads one tree, and turns its failure into a Problem.
 pub fn reading<T: Owned>(tree: Tree, step: fn() -> T fails io.Error) -> T {
-  step() catch e { fail Problem { tree, reason: e.reason } }
+  step() catch e { fail problem_in(tree, e) }
 }
 
 pub fn entry_of(metadata: Metadata) -> Entry {
@@ -30,6 +35,14 @@ pub fn describe(opened: any Opened) -> Entry { entry_of(file_details.metadata_of
 
 // Describes what a path leads to, unless it's a dangling link.
 pub fn resolve(path: Path) -> Entry? { entry_of(try file_details.metadata(path, true)) }
+
+// Describes what should be a folder, even if it's locked. Opening it comes first, since that's what
+// mounts one that's mounted on demand.
+pub fn resolve_folder(path: Path) -> Entry? {
+  describe(io.Folder.open_to_read(path)) catch io.Error { reason: :denied, .. } {
+    return resolve(path)
+  }
+}
 
 // Describes a name from the folder's listing, so it fails if the name has gone since.
 pub fn look_up(folder: io.Folder, name: Str) -> Entry {
@@ -68,7 +81,7 @@ fn Location.was_made_after(self, time: FileTime) -> Bool {
 // Describes a folder as it is now, unless it has vanished or another entry has taken its place.
 pub fn Location.look_again(self, earlier: Entry) -> Entry? {
   now = match self {
-    :path(path) => describe(@open()) catch io.Error { reason: :denied, .. } { try resolve(path) }
+    :path(path) => try resolve_folder(path)
     :name_in(parent, name) => entry_of(try file_details.metadata_in(parent, name))
   }
 

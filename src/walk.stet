@@ -2,10 +2,10 @@
 import io
 import ./contents { Input }
 import ./dangling
-import ./entries { Listing, Location }
+import ./entries { Listing, Location, reading }
 import ./follow
 import ./memo { Memo }
-import ./pairs { Entry, Pair, Problem, Side, Tree }
+import ./pairs { Entry, Pair, Side, Tree }
 import ./replacements { Substitute }
 import ./sharing
 
@@ -21,8 +21,8 @@ type Level {
 // Opens one side of a pair, if that's a regular file.
 fn open_side(edit pair: Pair, tree: Tree, open: fn() -> io.File fails io.Error) -> Input? {
   entry = try pair.side(tree).of_kind(:file)
-  file = open() catch e {
-    pair.note(Problem { tree, reason: e.reason })
+  file = reading(tree, open) catch problem {
+    pair.note(problem)
     return none
   }
 
@@ -37,15 +37,14 @@ fn read_side(edit pair: Pair, input: Input?, edit memo: Memo) {
 // Lists one side of a pair, if that's a folder. It may have changed since it was looked up, so the
 // pair is brought up to date first. One that has gone or been replaced isn't, and fails to list.
 fn list_side(edit pair: Pair, tree: Tree, location: Location?) -> Listing? {
-  :present(earlier) = pair.side(tree) else return none
-  if earlier.kind is not :folder { return none }
+  earlier = copy (try pair.side(tree).of_kind(:folder))
   folder = location else panic("an entry was found in a folder that wasn't listed")
-  {
+  reading(tree, () => {
     entry = folder.look_again(earlier) else earlier
     pair.side(tree) = :present(entry)
     entries.list(folder.open(), entry)
-  } catch e {
-    pair.note(Problem { tree, reason: e.reason })
+  }) catch problem {
+    pair.note(problem)
     return none
   }
 }
@@ -84,8 +83,8 @@ fn Level.names(self) -> List<Text> {
 fn Level.look_up(self, edit pair: Pair, tree: Tree, name: Str) -> Side {
   listing = @listing(tree) else return :absent
   if not listing.names.has(name) { return :absent }
-  entry = entries.look_up(listing.folder, name) catch e {
-    pair.note(Problem { tree, reason: e.reason })
+  entry = reading(tree, () => entries.look_up(listing.folder, name)) catch problem {
+    pair.note(problem)
     return :unreadable
   }
 
@@ -187,13 +186,10 @@ fn Walk.finish(edit self) {
   }
 }
 
-// Opening a top comes first, since that's what mounts one that's mounted on demand.
 fn describe_top(top: Path) -> Entry {
-  entries.describe(io.Folder.open_to_read(top)) catch io.Error { reason: :denied, .. } {
-    entry = entries.resolve(top) else fail io.error(top, :missing)
-    if entry.kind is not :folder { fail io.error(top, :not_folder) }
-    entry
-  }
+  entry = entries.resolve_folder(top) else fail io.error(top, :missing)
+  if entry.kind is not :folder { fail io.error(top, :not_folder) }
+  entry
 }
 
 // A top that isn't a folder is the user's mistake. One that can't be read is unknown, as any other
@@ -201,7 +197,7 @@ fn describe_top(top: Path) -> Entry {
 fn look_up_top(edit pair: Pair, tree: Tree, top: Path) -> Side {
   entry = describe_top(top) catch e {
     if e.reason is :missing | :not_folder | :not_file | :invalid { fail e }
-    pair.note(Problem { tree, reason: e.reason })
+    pair.note(entries.problem_in(tree, e))
     return :unreadable
   }
 
