@@ -11,7 +11,9 @@ import ./propose { propose }
 import ./recopy
 import ./samples
 import ./sentences
-import ./trees { level_times, make_file, make_folder, make_link, set_mode, set_owner, set_time }
+import ./trees {
+  level_times, make_file, make_folder, make_link, make_twins, set_mode, set_owner, set_time,
+}
 import ./walk { walk }
 import ./worlds { World }
 
@@ -215,19 +217,10 @@ test "each unit of time is as long as its title says" {
   expect sentences.nanos_in(unit.title) == unit.nanos
 }
 
-// Makes two trees that match, each with a file and a folder.
-fn make_data_twins() {
-  for top in ["s", "c"] {
-    for name in ["a", "data/one", "data/two"] { make_file("{top}/{name}") }
-  }
-
-  level_times()
-}
-
 fn exit_code() -> u8 { grades.verdict(walk("s", "c")).exit_code }
 
 test "folders on two devices are two folders, though their inode numbers agree" {
-  make_data_twins()
+  make_twins(["a", "data/one", "data/two"])
   var disks = Mounts {}
   for (top, device) in [("s", 101), ("c", 102)] {
     disks.renumber(top, device, 2)
@@ -249,7 +242,7 @@ test "a report is the same if only their devices tell entries apart" (seed: u64)
 }
 
 test "a folder that's mounted in both trees is unknown, and nothing below it is counted" {
-  make_data_twins()
+  make_twins(["a", "data/one", "data/two"])
   var one_data = Mounts {}
   for top in ["s", "c"] { one_data.renumber("{top}/data", 101, 2) }
   unknown = "\nUnknown (1)\n  data: is the same folder in both trees\n"
@@ -457,22 +450,6 @@ fn row(title: Str) -> Text {
   line.trim_prefix(title).words().list().join(" ")
 }
 
-// Makes two trees that match. The name d is a folder, those that start with l are links, and the
-// rest are files.
-fn make_twins_of(names: [Text]) {
-  for top in ["s", "c"] {
-    for name in names {
-      make("{top}/{name}", match name {
-        "d" => :folder(false)
-        _ if name.starts_with("l") => :link(false)
-        else => :file(:unix)
-      })
-    }
-  }
-
-  level_times()
-}
-
 fn give(top: Str, names: [Text], owner: Int, group: Int = 0) {
   for name in names {
     set_owner(if name == "." { "{top}" } else { "{top}/{name}" }, owner, group)
@@ -488,7 +465,7 @@ const all_to_root: List<Text> = [
 
 test "a copy that lost every owner and group isn't identical" {
   names: List<Text> = [".", "a", "b", "c", "l"]
-  make_twins_of(names[1..])
+  make_twins(["a", "b", "c", "l -> nowhere"])
   give("s", names, 1001, 50)
   expect [row("owners"), row("groups")] == ["0 5 0 lost", "0 5 0 lost"] and exit_code() == 1
   expect findings() == all_to_root
@@ -514,7 +491,7 @@ test "a link that was replaced by its target has the target's owner compared" {
 }
 
 test "the owner of what can't be read is still compared" {
-  make_twins_of(["d", "f"])
+  make_twins(["d/", "f"])
   for top in ["s", "c"] {
     give(top, ["d", "f"], 1001)
     for name in ["d", "f"] { set_mode("{top}/{name}", 0) }
@@ -548,7 +525,7 @@ test "only a regular file whose copy has the bit is said to be set-user-ID or se
 
 test "two owners that were swapped are two causes" {
   (first, second): (List<Text>, List<Text>) = (["a1", "a2", "a3", "a4"], ["b1", "b2", "b3"])
-  make_twins_of(first + second)
+  make_twins(first + second)
   give("s", first, 1001)
   give("s", second, 1002)
   give("c", first[..3], 1002)
@@ -564,7 +541,7 @@ test "two owners that were swapped are two causes" {
 
 test "a move into a container raises every owner, and one out of it lowers them" {
   (host, container, moved) = each(("s", "c", "raised"), ("c", "s", "lowered"))
-  make_twins_of(["a", "b", "c"])
+  make_twins(["a", "b", "c"])
   for (name, owner) in [(".", 0), ("a", 0), ("b", 33), ("c", 1001)] {
     give(host, [name], owner)
     give(container, [name], owner + 100_000)
@@ -578,7 +555,7 @@ test "a move into a container raises every owner, and one out of it lowers them"
 
 test "a program that now runs as someone else is left over" {
   names: List<Text> = [".", "a", "b", "d", "sg", "su"]
-  make_twins_of(names[1..])
+  make_twins(["a", "b", "d/", "sg", "su"])
   give("s", names, 1001, 50)
   for top in ["s", "c"] {
     for (name, mode) in [("su", 0o4755), ("sg", 0o2755), ("d", 0o2775)] {
@@ -607,7 +584,7 @@ test "a program that now runs as someone else is left over" {
 
 test "only links lost their owners" {
   names: List<Text> = [".", "a", "b", "c", "l1", "l2"]
-  make_twins_of(names[1..])
+  make_twins(["a", "b", "c", "l1 -> nowhere", "l2 -> nowhere"])
   give("s", names, 1001)
   give("c", names[..4], 1001)
   expect findings()
@@ -616,7 +593,7 @@ test "only links lost their owners" {
 
 test "one user's new number wins a tie with every file's" {
   names: List<Text> = ["a", "b", "c"]
-  make_twins_of(names)
+  make_twins(names)
   give("s", names, 1001)
   give("c", names, 2001)
   expect findings() == [

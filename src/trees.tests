@@ -52,3 +52,21 @@ pub fn set_time(path: Str, seconds: Int, nanos: Int = 0) {
 pub fn level_times() {
   for entry in here().walk(enter: _ => true) { set_time(entry.name, 0) }
 }
+
+// Gives the trees s and c the same entries, and levels the times. An entry is written as "file",
+// "folder/" or "link -> target".
+pub fn make_twins(entries: [Text]) {
+  for top in ["s", "c"] {
+    for entry in entries {
+      if entry.cut_text(" -> ") is (name, some(target)) {
+        make_link("{top}/{name}", target)
+      } else if entry.strip_suffix("/") is some(name) {
+        make_folder("{top}/{name}")
+      } else {
+        make_file("{top}/{entry}")
+      }
+    }
+  }
+
+  level_times()
+}

@@ -3,7 +3,8 @@ import ./damage { damaged }
 import ./grades
 import ./pairs { Aspect }
 import ./trees {
-  level_times, make_file, make_folder, make_hard_link, make_link, make_pipe, set_mode, set_time,
+  level_times, make_file, make_folder, make_hard_link, make_link, make_pipe, make_twins, set_mode,
+  set_time,
 }
 
 with Fs, Disk, FileInfo, FileControl = FakeDisk.new()
@@ -24,25 +25,17 @@ fn summary() -> List<Text> {
   lines.sorted()
 }
 
-fn make_twins() {
-  for top in ["s", "c"] {
-    make_file("{top}/a")
-    make_file("{top}/d/b")
-    make_link("{top}/d/l", "b")
-  }
-
-  level_times()
-}
+const usual: List<Text> = ["a", "d/b", "d/l -> b"]
 
 test "every path is visited once" {
-  make_twins()
+  make_twins(usual)
   expect walk("s", "c").map(pair => pair.path).join(" ") == ". a d d/b d/l"
   expect grades.verdict(walk("s", "c")) == :identical
   expect Fs.open_count() == 0
 }
 
 test "each kind of difference is found" {
-  make_twins()
+  make_twins(usual)
   make_file("c/a", "next")
   make_link("s/m", "a")
   make_link("c/m", "./a")
@@ -58,7 +51,7 @@ test "each kind of difference is found" {
 }
 
 test "hard links are compared, but not those that lead in from outside a tree" {
-  make_twins()
+  make_twins(usual)
   make_hard_link("s/d/twin", "s/a")
   make_file("c/d/twin")
   make_hard_link("outside", "s/d/b")
@@ -67,7 +60,7 @@ test "hard links are compared, but not those that lead in from outside a tree" {
 }
 
 test "pipes and links can share a file too" {
-  make_twins()
+  make_twins(usual)
   for path in ["s/p", "c/p", "c/q"] { make_pipe(path) }
   make_hard_link("s/q", "s/p")
   make_hard_link("s/m", "s/d/l")
@@ -86,7 +79,7 @@ test "a changed, lost or added last byte is found at the edges of a chunk" {
 }
 
 test "an unreadable file is unknown, even if the other tree lacks it" {
-  make_twins()
+  make_twins(usual)
   make_file("s/lone")
   level_times()
   for path in ["s/a", "c/a", "s/lone"] { set_mode(path, 0) }
@@ -94,20 +87,20 @@ test "an unreadable file is unknown, even if the other tree lacks it" {
 }
 
 test "what's opposite an unreadable folder isn't called missing" {
-  make_twins()
+  make_twins(usual)
   set_mode("c/d", 0)
   expect summary() == ["d copy denied", "d modes"]
 }
 
 test "a missing top is a failure, and an unreadable one is unknown" {
-  make_twins()
+  make_twins(usual)
   expect walk("s", "nowhere") fails io.Error { reason: :missing, .. }
   set_mode("s", 0)
   expect summary() == [". modes", ". source denied"]
 }
 
 test "whatever isn't a folder is refused as either top" {
-  make_twins()
+  make_twins(usual)
   make_file("x/file")
   make_file("x/locked")
   set_mode("x/locked", 0)
@@ -122,7 +115,7 @@ test "whatever isn't a folder is refused as either top" {
 }
 
 test "a top that can't be opened still has its mode and time compared" {
-  make_twins()
+  make_twins(usual)
   set_time("c", 1)
   set_mode("c", 0)
   expect summary() == [". copy denied", ". modes", ". times"]
@@ -130,7 +123,7 @@ test "a top that can't be opened still has its mode and time compared" {
 }
 
 test "whichever call fails, that's reported and the verdict is unknown" {
-  make_twins()
+  make_twins(usual)
   for calls_before in 0..1000 {
     Fs.failing_calls = [calls_before]
     pairs = walk("s", "c")
@@ -256,7 +249,7 @@ test "more names for the same files take no more reads" (entries: List<(Original
 }
 
 test "a file that the trees share is a good copy" {
-  make_twins()
+  make_twins(usual)
   make_file("s/d/both")
   make_hard_link("c/d/both", "s/d/both")
   level_times()
