@@ -7,6 +7,7 @@ import server/scenarios {
   CommandResult, check_all_or_nothing, check_concurrent, main_host, read_file, read_file_bytes,
   run_command, set_disk_fault, start_command, wait, write_file,
 }
+import ./results { findings_in }
 import ./trees {
   level_times, make_file, make_folder, make_hard_link, make_link, make_twins, set_mode, set_owner,
   set_time, switch_link,
@@ -238,12 +239,6 @@ test "two runs that save one FILE leave one's whole list" with scenarios {
   })
 }
 
-// The lines of a report that come after its table.
-fn below_table(report: Str) -> List<Text> {
-  rest = report.cut_text("ACLs.\n").1 else panic("expected a table")
-  rest.lines().filter(line => not line.is_empty()).map(line => "{line.trim()}")
-}
-
 test "a link to the file that replaced it isn't listed" with scenarios {
   with_trees(
     () => {
@@ -253,7 +248,7 @@ test "a link to the file that replaced it isn't listed" with scenarios {
     },
     () => {
       expect_list("", 1)
-      expect below_table(run_command("s c").stdout)
+      expect findings_in(run_command("s c").stdout)
         == ["Leftovers (1)", "f: link became the file that it leads to"]
       main_host().run_function(() => set_mode("c/f", 0))
       expect_list("", 1)
@@ -273,15 +268,15 @@ test "links to what replaced them are left over, beside others that were followe
     },
     () => {
       expect_list("k\0l\0", 1)
-      lines = below_table(run_command("s c").stdout)
-      expect lines[1..3] == [
+      extra: List<Text> = if target == "../c/d" { [] } else { ["d/x: file is only in the copy"] }
+      cause: List<Text> = [
         "Every link was replaced by its target",
         "explains 2 differences, contradicted by {against}",
+        "Leftovers ({extra.size + 2})",
       ]
 
-      extra: List<Text> = if target == "../c/d" { [] } else { ["d/x: file is only in the copy"] }
-      expect lines[6..]
-        == extra + [
+      expect findings_in(run_command("s c").stdout)
+        == cause + extra + [
           "d: link became the folder that it leads into",
           "f: link became the file that it leads to",
         ]
@@ -298,7 +293,7 @@ test "a link to another path in the copy is listed" with scenarios {
     },
     () => {
       expect_list("l\0", 1)
-      expect below_table(run_command("s c").stdout)
+      expect findings_in(run_command("s c").stdout)
         == ["Leftovers (1)", "l: link became a file that matches its target"]
     },
   )
@@ -313,7 +308,7 @@ test "a link that only passes through the folder that replaced it is listed" wit
     },
     () => {
       expect_list("d\0", 1)
-      expect below_table(run_command("s c").stdout) == [
+      expect findings_in(run_command("s c").stdout) == [
         "Leftovers (2)",
         "d/x: link is only in the copy",
         "d: link became a folder that doesn't match its target",
@@ -331,7 +326,7 @@ test "two spellings of an accent are two names" with scenarios {
     },
     () => {
       expect_list("{composed}\0", 1)
-      expect below_table(run_command("s c").stdout) == [
+      expect findings_in(run_command("s c").stdout) == [
         "Leftovers (2)",
         "{decomposed}: file is only in the copy",
         "{composed}: file is missing from the copy",
@@ -512,7 +507,7 @@ test "a folder that has vanished or been replaced by its turn is unknown" with s
         if successor == "link" { make_link(folder, "../away") }
       })
 
-      [line] = below_table(run.stdout).filter(text => text.starts_with("z"))
+      [line] = run.stdout.lines().map(text => text.trim()).filter(text => text.starts_with("z"))
         else panic("expected one line")
       expect line.starts_with("z: can't read the folder in the {tree}: ")
     },

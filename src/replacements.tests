@@ -2,7 +2,7 @@ import system { FakeDisk }
 import ./causes { Cause }
 import ./mounts { Mounts }
 import ./recopy
-import ./results { pair_at }
+import ./results { fail_each_call, listed, pair_at }
 import ./samples
 import ./trees { level_times, make_file, make_folder, make_hard_link, make_link, set_mode }
 import ./walk { walk }
@@ -147,20 +147,16 @@ test "whichever call fails, a link to what replaced it isn't listed" {
   make_file("c/l/a")
   make_link("s/l", each("../c/l", "../c/l/gone"))
   level_times()
-  for calls_before in 0..1000 {
-    Fs.failing_calls = [calls_before]
-    expect recopy.render(walk("s", "c")) == []
-    if not Fs.failing_calls.is_empty() { return }
-  }
-
-  panic("the walk never ran out of calls to fail")
+  expect listed() == []
+  calls = fail_each_call(pairs => { expect recopy.render(pairs) == [] })
+  expect calls > 20
 }
 
 test "a loop of links that was replaced is listed" {
   make_link("s/l", each("l", "l/below", "/here/s/l"))
   make_file("c/l")
   level_times()
-  expect recopy.render(walk("s", "c")) == "l\0".bytes
+  expect listed() == "l\0".bytes
 }
 
 test "a link leads to what replaced it through a second mount of the copy" {

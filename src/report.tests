@@ -3,12 +3,12 @@ import io
 import sim
 import system { FakeDisk }
 import time
-import ./audit
 import ./conversions { Unit }
 import ./damage { Damage, damaged }
 import ./mounts { Mounts }
-import ./propose { propose }
-import ./recopy
+import ./results {
+  check_report_on, exit_code, findings, listed, printed, report_lines, report_on, row,
+}
 import ./samples
 import ./sentences
 import ./trees {
@@ -18,15 +18,6 @@ import ./walk { walk }
 import ./worlds { World }
 
 with Fs, Disk, FileInfo, FileControl = FakeDisk.new()
-
-fn report_on(found: [Pair], lists_all: Bool) -> Text {
-  explanations = Aspect.all.map(aspect => explain.explain(found, aspect, propose(found, aspect)))
-  render(found, grades.verdict(found), explanations, lists_all)
-}
-
-fn printed(lists_all: Bool) -> Text { report_on(walk("s", "c"), lists_all) }
-
-fn report_lines(lists_all: Bool) -> List<Text> { printed(lists_all).lines().map(line => "{line}") }
 
 table Body | text: Str {
   empty    | ""
@@ -92,10 +83,10 @@ test "the full report has each difference once, and no others" (nodes: List<(Nod
 
   lines = report_lines(true)
   expect lines[0] == if expected.is_empty() { "Verdict: identical" } else { "Verdict: different" }
-  listed = lines.filter(line => line.starts_with("  ") and line.contains(": "))
-  expect listed.size == expected.size
+  shown = lines.filter(line => line.starts_with("  ") and line.contains(": "))
+  expect shown.size == expected.size
   for (path, phrase) in expected {
-    expect listed.count(line => line.contains(" {path}: ") and line.contains(phrase)) == 1
+    expect shown.count(line => line.contains(" {path}: ") and line.contains(phrase)) == 1
   }
 }
 
@@ -130,19 +121,6 @@ test "each blanket damage is given its own cause" {
   check_report_on(damaged(1, [done]))
   causes = report_lines(true).filter(line => line.starts_with("  Every "))
   expect causes.join("\n").contains("Every {done.sentence}")
-}
-
-fn check_report_on(world: World) {
-  world.make_entries()
-  folders = world.mounts()
-  world.set_metadata()
-  Fs.denied = world.hidden
-  with FileInfo = take folders {
-    full_report = printed(true)
-    audit.check(world, full_report)
-    audit.check_brief(printed(false), full_report)
-    audit.check_list(world, recopy.render(walk("s", "c")))
-  }
 }
 
 test "the report is true of a copy that has any two kinds of damage" {
@@ -217,8 +195,6 @@ test "each unit of time is as long as its title says" {
   expect sentences.nanos_in(unit.title) == unit.nanos
 }
 
-fn exit_code() -> u8 { grades.verdict(walk("s", "c")).exit_code }
-
 test "folders on two devices are two folders, though their inode numbers agree" {
   make_twins(["a", "data/one", "data/two"])
   var disks = Mounts {}
@@ -267,14 +243,6 @@ test "a folder that's mounted in both trees is unknown, and nothing below it is 
     expect exit_code() == 1
     expect printed(true).ends_with("Leftovers (1)\n  a: contents differ\n{unknown}")
   }
-}
-
-// Each cause's sentence and counts, and then all that's left over or unknown.
-fn findings() -> List<Text> {
-  below_table = printed(true).split_text("\n\n").list()[2..].flat_map(part => part.lines())
-  below_table
-    .filter(line => not line.starts_with("      ") and not line.starts_with("Causes"))
-    .map(line => "{line.trim()}")
 }
 
 // Makes three files, a link to each, and some dangling links.
@@ -444,12 +412,6 @@ test "a copy that took two passes has one span" {
   ]
 }
 
-// An aspect's row of the table, without its title and with one space between its columns.
-fn row(title: Str) -> Text {
-  line = report_lines(true).first_where(line => line.starts_with(title)) else panic("no such row")
-  line.trim_prefix(title).words().list().join(" ")
-}
-
 fn give(top: Str, names: [Text], owner: Int, group: Int = 0) {
   for name in names {
     set_owner(if name == "." { "{top}" } else { "{top}/{name}" }, owner, group)
@@ -615,7 +577,7 @@ test "a file in place of a link whose target can't be read is unknown" {
   expect ["modes", "owners", "groups", "times"].all(title => row(title) == "1 0 1 unknown")
   expect findings().last_items(2)
     == ["Unknown (1)", "l: can't read the link's target in the source: access is denied"]
-  expect recopy.render(walk("s", "c")) == "l\0".bytes and exit_code() == 1
+  expect listed() == "l\0".bytes and exit_code() == 1
 }
 
 test "an unreadable file in place of a link is unknown" {
@@ -634,7 +596,7 @@ test "an unreadable file in place of a link is unknown" {
     "l: can't read the file in the copy: access is denied",
   ]
 
-  expect recopy.render(walk("s", "c")) == "l\0".bytes and exit_code() == 1
+  expect listed() == "l\0".bytes and exit_code() == 1
 }
 
 test "a target that's of another kind than what replaced the link adds no unknown" {

@@ -2,6 +2,7 @@ import system { FakeDisk }
 import ./damage { damaged }
 import ./grades
 import ./pairs { Aspect }
+import ./results { fail_each_call }
 import ./trees {
   level_times, make_file, make_folder, make_hard_link, make_link, make_pipe, make_twins, set_mode,
   set_time,
@@ -124,19 +125,12 @@ test "a top that can't be opened still has its mode and time compared" {
 
 test "whichever call fails, that's reported and the verdict is unknown" {
   make_twins(usual)
-  for calls_before in 0..1000 {
-    Fs.failing_calls = [calls_before]
-    pairs = walk("s", "c")
-    if not Fs.failing_calls.is_empty() {
-      expect calls_before > 20
-      return
-    }
-
+  calls = fail_each_call(pairs => {
     expect pairs.sum(pair => pair.problems.size) == 1
     expect grades.verdict(pairs) == :unknown
-  }
+  })
 
-  panic("the walk never ran out of calls to fail")
+  expect calls > 20
 }
 
 test "a bad block is reported in a file that the copy lacks" {
@@ -178,21 +172,14 @@ test "whichever call fails on a damaged copy, no difference is invented" {
     with_one_link_untold.push(untold)
   }
 
-  for calls_before in 0..10_000 {
-    Fs.failing_calls = [calls_before]
-    pairs = walk("s", "c")
-    if not Fs.failing_calls.is_empty() {
-      expect calls_before > 300
-      return
-    }
-
+  calls = fail_each_call(pairs => {
     // If std can't check a file's kind beforehand, it opens it anyway, and then nothing is missed.
     is_whole = pairs == truth or with_one_link_untold.has(pairs)
     expect pairs.sum(pair => pair.problems.size) == if is_whole { 0 } else { 1 }
     expect true_differences.has_all(differences_in(pairs))
-  }
+  })
 
-  panic("the walk never ran out of calls to fail")
+  expect calls > 300
 }
 
 // How many reads of files a walk of the two trees takes.
