@@ -20,7 +20,7 @@ test "a stripped bit is contradicted by any copy that has it" {
   expect says(Pair { ..with_modes(0o664, 0o664), copied: :unreadable }, effect) == :nothing
 }
 
-test "an added bit, and a forced mode" {
+test "an added bit or a forced mode is contradicted by a copy that lacks it" {
   expect says(with_modes(0o600, 0o604), :bits_changed(0, 0o004)) == :explained
   expect says(with_modes(0o600, 0o600), :bits_changed(0, 0o004)) == :contradicts
   expect says(with_modes(0o600, 0o777), :mode_forced(0o777)) == :explained

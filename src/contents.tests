@@ -16,7 +16,7 @@ test "a file that's written during the run is unknown, even if it now matches" {
   expect compare(source, copied) fails pairs.Problem { tree: :copied, reason: :changed }
 }
 
-test "and so is a source that's written, or a file that's only read through" {
+test "a source that's written during the run is unknown, even if it's only read through" {
   (source, copied) = (input(:source, "a"), input(:copied, "ab"))
   io.open_to_write("files/source").add("b")
   expect compare(source, copied) fails pairs.Problem { tree: :source, reason: :changed }
@@ -27,7 +27,7 @@ fn compared(source: [u8], copied: [u8]) -> Contents {
   compare(input(:source, source), input(:copied, copied)).contents
 }
 
-test "how two files differ, wherever a chunk ends" {
+test "how two files differ is found wherever a chunk ends" {
   start = "x".repeat(each(0, chunk_size - 2, chunk_size - 1, chunk_size))
   expect compared("{start}ab", start) == :cut_short
   expect compared(start, "{start}ab") == :different
@@ -37,7 +37,7 @@ test "how two files differ, wherever a chunk ends" {
   expect compared("{start}\n", "{start}\r\nmore") == :different
 }
 
-test "line endings" {
+test "a text file may have either line ending or both, and a binary file has neither" {
   expect line_endings("a\n") == LineEndings { has_lf: true }
   expect line_endings("a\r\n") == LineEndings { has_crlf: true }
   expect line_endings("a\r\n\n") == LineEndings { has_lf: true, has_crlf: true }

@@ -3,7 +3,7 @@ import ./samples { entry, pair }
 
 const denied = Problem { tree: :copied, reason: :denied }
 
-test "grades" {
+test "a grade follows from the counts of what's kept, different and unknown" {
   expect Tally { kept: 1, differing: 0, unknown: 0 }.grade() == :preserved
   expect Tally { kept: 9, differing: 1, unknown: 0 }.grade() == :mostly
   expect Tally { kept: 8, differing: 1, unknown: 0 }.grade() == :partly

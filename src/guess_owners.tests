@@ -93,12 +93,15 @@ fn shown(items: [Item], role: Role) -> List<Rival> {
   })
 }
 
-test "every cause that's earned is shown, best first" (batches: List<(Item, Repeats)>, role: Role) {
+test "every cause of owners or groups that's earned is shown, best first" (
+  batches: List<(Item, Repeats)>,
+  role: Role,
+) {
   items = batches.flat_map(((item, count)) => List.filled(count, item))
   expect shown(items, role) == model(items, role.name)
 }
 
-test "and so it is for any two batches of entries, where ties are commonest" {
+test "causes of owners tie as in the model, for any two batches of entries" {
   items = [Kind.file, :set_id_file, :link].flat_map(kind => {
     [(0, 0), (0, 1), (1, 0), (1, 2), (2, 1), (2, 3)].map(((before, after)) => Item {
       kind,

@@ -35,7 +35,7 @@ pub const identical_report = """
 
   """
 
-test "identical trees" with scenarios {
+test "identical trees get the whole table, and an exit of 0" with scenarios {
   with_twins(() => {
     expect run_command("s c") == CommandResult { stdout: identical_report }
   })

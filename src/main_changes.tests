@@ -82,7 +82,7 @@ test "folders that change before their turn are compared as they are then" (
   )
 }
 
-test "so is one that's locked or unlocked before its turn" with scenarios {
+test "a folder that's locked or unlocked before its turn is compared as it is then" with scenarios {
   (folder, (before, after)) = (each("s/z", "c/z"), each((0o755, 0), (0, 0o755)))
   with_trees(
     () => make_later_folders(),

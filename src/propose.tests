@@ -13,7 +13,7 @@ fn found(pairs: [Pair], aspect: Aspect) -> List<Text> {
   })
 }
 
-test "one bit stripped" {
+test "one stripped bit is a cause, which a copy that kept it contradicts" {
   pairs = repeated(3, with_modes(0o664, 0o644)) + [with_modes(0o664, 0o664)]
   expect found(pairs, :modes) == ["Every entry was stripped of mode bit 0020 (group write) +3 -1"]
 }
@@ -35,13 +35,13 @@ test "files and folders each get one mode" {
     == ["Every file had its mode set to 0644 +2 -0", "Every folder had its mode set to 0755 +2 -0"]
 }
 
-test "times cut to whole seconds" {
+test "times that were cut to whole seconds are one cause" {
   pairs = [with_times(1900, 1000), with_times(2100, 2000), with_times(3000, 3000), with_times(1, 1)]
   expect found(pairs, :times)
     == ["Every entry had its time rounded down to a multiple of 1 s +2 -1"]
 }
 
-test "a FAT disk in another time zone" {
+test "a FAT disk in another time zone is one cause of times" {
   pairs = [with_times(3_600_100, 2000), with_times(3_603_900, 4000)]
   expect found(pairs, :times)
     == ["Every entry had its time rounded up to a multiple of 2 s, and moved 1 h earlier +2 -0"]
@@ -68,17 +68,17 @@ test "two later edits aren't a reset of the times that were kept between them" {
   expect found(edited + repeated(8, with_times(50_000, 50_000)), :times) == []
 }
 
-test "times set to zero" {
+test "times that were set to zero are one cause" {
   expect found([with_times(70_001, 0), with_times(80_002, 0)], :times)
     == ["Every entry had its time reset to 1970-01-01T00:00:00Z +2 -0"]
 }
 
-test "a time that was zero already doesn't contradict that" {
+test "a time that was zero already doesn't contradict a reset to zero" {
   expect found([with_times(70_001, 0), with_times(80_002, 0), with_times(0, 0)], :times)
     == ["Every entry had its time reset to 1970-01-01T00:00:00Z +2 -0"]
 }
 
-test "the furthest times that a disk can hold" {
+test "even the furthest times that a disk can hold get a cause" {
   seconds = [Int.min_value(), -1, 0, Int.max_value()]
   source = Entry { ..entry(), modified: FileTime.from_seconds(each(seconds), each(0, 999_999_999)) }
   copied = Entry { ..entry(), modified: FileTime.from_seconds(each(seconds)) }
@@ -91,14 +91,14 @@ fn found_among_others(pairs: [Pair]) -> List<Text> {
   found(others + pairs, :names)
 }
 
-test "names that a pattern excluded" {
+test "names that a pattern excluded are one cause" {
   expect found_among_others([missing("a.log"), missing("d/b.log"), kept("c.log"), missing("x")])
     == ["Every entry whose name matches *.log was left out +2 -1"]
   expect found_among_others([missing(".a"), missing(".b"), kept("d/.c")])
     == ["Every hidden entry in the top folder was left out +2 -0"]
 }
 
-test "kinds that were skipped" {
+test "pipes or empty folders that were skipped are one cause" {
   expect found_among_others([missing("a", :pipe), missing("b", :pipe)])
     == ["Every pipe was left out +2 -0"]
 
@@ -130,12 +130,12 @@ test "what went with its folder supports no other cause" {
   ]
 }
 
-test "litter from another system" {
+test "litter from another system is one cause" {
   expect found_among_others([extra("._a"), extra("d/._b"), missing("._c")])
     == ["Every entry whose name matches ._* was added +2 -0"]
 }
 
-test "targets that were moved to another folder" {
+test "targets that were moved to another folder are one cause" {
   pairs = [
     with_targets("/old/a", "/srv/gold/a"),
     with_targets("/old/d/", "/srv/gold/d/"),
@@ -152,7 +152,7 @@ test "a folder that was moved but kept its name isn't confused with the rest of 
     == ["Every link whose target starts with /srv/data/ had that changed to /mnt/srv/data/ +2 -0"]
 }
 
-test "targets that were given a prefix" {
+test "targets that were given a prefix are one cause" {
   pairs = [with_targets("a", "/munged/a"), with_targets("/b", "/munged//b")]
   expect found(pairs, :targets) == ["Every link had /munged/ put before its target +2 -0"]
 }
@@ -186,7 +186,7 @@ test "any rewriting of one folder to another is explained in full" (
   expect account.findings.map(finding => finding.contradictions) == [0] and account.leftovers == []
 }
 
-test "hard links that were broken" {
+test "hard links that were broken are one cause" {
   broken = Pair { ..kept("a"), sharing: Sharing { names_in_source: 3, parted_from: 0 } }
   intact = Pair { ..kept("b"), sharing: Sharing { names_in_source: 2, names_in_copy: 2 } }
   expect found(repeated(3, broken) + repeated(2, intact) + [kept("c")], :sharing)
@@ -200,7 +200,7 @@ fn with_sizes(source: Int, copied: Int, contents: Contents) -> Pair {
   }
 }
 
-test "files that were cut off at one size" {
+test "files that were cut off at one size are one cause" {
   pairs = repeated(3, with_sizes(9, 4, :cut_short))
     + [with_sizes(4, 4, :same), with_sizes(5, 5, :same), with_sizes(9, 4, :different)]
   expect found(pairs, :contents) == ["Every file of over 4 bytes was cut off there +3 -2"]

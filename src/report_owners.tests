@@ -123,7 +123,7 @@ test "a program that now runs as someone else is left over" {
   ]
 }
 
-test "only links lost their owners" {
+test "owners that only links lost get a cause about links" {
   names: List<Text> = [".", "a", "b", "c", "l1", "l2"]
   make_twins(["a", "b", "c", "l1 -> nowhere", "l2 -> nowhere"])
   give("s", names, 1001)

@@ -12,7 +12,7 @@ fn file(id: (Few, Few)) -> Entry {
 
 fn pair_for(name: Name) -> Pair { samples.pair(file(name.source), file(name.copied)) }
 
-test "agrees with comparing every two names" (names: List<Name>) {
+test "sharing is found just as by comparing every two names" (names: List<Name>) {
   var pairs = names.map(name => pair_for(name))
   compare(edit pairs)
   for at, name in names {

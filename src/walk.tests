@@ -141,7 +141,7 @@ test "a bad block is reported in a file that the copy lacks" {
   expect summary() == ["lone names", "lone source other"]
 }
 
-test "and in one that only the copy has" {
+test "a bad block is reported in a file that only the copy has" {
   make_folder("s")
   make_file("c/lone")
   level_times()
@@ -189,7 +189,7 @@ fn reads_to_walk(source: Path, copied: Path) -> Int {
   Disk.read_at_yielding.calls.size - before
 }
 
-test "a file with many names is read once" {
+test "a file that has many names in both trees is read once" {
   for top in ["s", "c"] { make_file("{top}/a") }
   reads = reads_to_walk("s", "c")
   for top in ["s", "c"] {
