@@ -1,19 +1,12 @@
 #!/usr/bin/env python3
 """Runs the built program on a wide tree, and on one that's deeper than a path can name."""
 import os
-import subprocess
 
-
-def report(source, copy):
-    run = subprocess.run([os.environ["PROGRAM"], source, copy], capture_output=True, text=True)
-    assert run.returncode == 1, run
-    return run.stdout
+from checks import report
 
 
 def listed(source, copy):
-    command = [os.environ["PROGRAM"], "--list", "todo", source, copy]
-    run = subprocess.run(command, capture_output=True, text=True)
-    assert run.returncode == 1, run
+    report("--list", "todo", source, copy)
     with open("todo") as file:
         return file.read()
 

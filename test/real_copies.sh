@@ -2,18 +2,9 @@
 set -eu
 # Grades copies that real tools made on a real disk. It runs in an empty folder.
 umask 022
+. "$(dirname "$0")/checks.sh"
 
-# Runs the program, saves what it prints in the file out, and checks its exit code.
-check() {
-  expected=$1
-  shift
-  code=0
-  "$PROGRAM" "$@" > out 2>&1 || code=$?
-  [ "$code" = "$expected" ] || { echo "$*: exited with $code, not $expected"; cat out; exit 1; }
-}
-
-has() { grep -qF -- "$1" out || { echo "expected: $1"; cat out; exit 1; }; }
-lacks() { if grep -qF -- "$1" out; then echo "didn't expect: $1"; cat out; exit 1; fi; }
+has_no_leftovers() { ! grep -q Leftovers out errors || complain "expected no leftovers"; }
 
 odd_name=$(printf 'odd\n\377')
 mkdir -p source/docs
@@ -42,9 +33,9 @@ snapshot | diff before -
 has 'Causes (4)'
 has 'Every link was replaced by its target'
 has 'Every entry was stripped of mode bit 0020 (group write)'
-has 'Every entry had its time reset to'
+grep -q '^  Every entry had its time reset to' out
 has 'Every name that shared a file was given a file of its own'
-lacks Leftovers
+has_no_leftovers
 
 mkdir unpacked
 tar -C source --format=gnu -cf archive .
@@ -52,7 +43,7 @@ tar -C unpacked -xpf archive
 check 1 source unpacked
 has 'Causes (1)'
 has 'Every entry had its time rounded down to a multiple of 1 s'
-lacks Leftovers
+has_no_leftovers
 
 # Damage that keeps the size and the time.
 echo next > "exact/docs/$odd_name"
@@ -75,7 +66,7 @@ has 'first: no longer shares a file with second'
 tar -C sockets --format=posix -cf - . 2> /dev/null | tar -C no-sockets -xpf -
 check 1 sockets no-sockets
 has 'Every socket was left out'
-lacks Leftovers
+has_no_leftovers
 
 # A file in /proc says that its size is 0. On many servers, /etc/mtab is a link to one.
 mkdir etc
@@ -96,11 +87,11 @@ has 'Every dangling link was left out'
 has 'explains 4 differences, contradicted by 0 entries'
 has "Every link that doesn't dangle was replaced by its target"
 has 'explains 3 differences, contradicted by 0 entries'
-lacks Leftovers
+has_no_leftovers
 
 ln -s source alias
 check 2 source alias
-has 'the same folder'
+has 'faithful: SOURCE and COPY are the same folder'
 check 2 source source/pipe
 ln -s loop loop
 check 2 source loop

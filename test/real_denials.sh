@@ -2,6 +2,7 @@
 set -eu
 # Runs the program on a real disk, where the kernel denies it access. It runs in an empty folder.
 umask 022
+. "$(dirname "$0")/checks.sh"
 
 # Root may read anything, so its command gives up the two capabilities that override a mode.
 unprivileged() {
@@ -12,6 +13,7 @@ unprivileged() {
     "$@"
   fi
 }
+launcher=unprivileged
 
 echo text > probe
 chmod 0 probe
@@ -33,25 +35,14 @@ twins() {
   cp -a s c
 }
 
-# Checks the exit code, and that the lines below the table are just those on standard input.
-check() {
-  expected=$1
-  shift
-  cat > expected
-  code=0
-  unprivileged "$PROGRAM" "$@" > out 2>&1 || code=$?
-  [ "$code" = "$expected" ] || { echo "$PWD: exited with $code, not $expected"; cat out; exit 1; }
-  sed '1,/^Not compared/d; /^$/d' out | diff expected - || { echo "in $PWD"; exit 1; }
-}
-
-has() { tr -s ' ' < out | grep -qxF -- "$1" || { echo "expected: $1"; cat out; exit 1; }; }
-
 twins readable
-check 0 s c < /dev/null
+check 0 s c
+has_below_table < /dev/null
 
 # The list can be saved in a folder that can't be listed.
 chmod 300 outside
-check 0 --list outside/todo s c < /dev/null
+check 0 --list outside/todo s c
+has_below_table < /dev/null
 cmp /dev/null outside/todo
 
 # Size, mode and time all match, so only reading the files could show that they differ.
@@ -59,7 +50,8 @@ twins file
 echo next > c/a
 touch -r s/a c/a
 chmod 0 s/a c/a
-check 3 s c <<END
+check 3 s c
+has_below_table <<END
 Unknown (2)
   a: can't read the file in the copy: access is denied
   a: can't read the file in the source: access is denied
@@ -67,8 +59,9 @@ END
 has 'Verdict: unknown. No difference was found, but not everything could be read.'
 has 'contents 1 0 1 unknown'
 has 'modes 4 0 0 preserved'
-cp expected unknowns
-check 3 --list todo s c < unknowns
+cp below unknowns
+check 3 --list todo s c
+has_below_table < unknowns
 cmp /dev/null todo
 
 # A folder may be closed, or only listed, or only searched.
@@ -77,7 +70,8 @@ for mode in 000 600 300; do
   rm c/d/b
   touch -r s/d c/d
   chmod $mode s/d c/d
-  check 3 s c <<END
+  check 3 s c
+  has_below_table <<END
 Unknown (2)
   d: can't read the folder in the copy: access is denied
   d: can't read the folder in the source: access is denied
@@ -90,7 +84,8 @@ for side in s:source c:copy; do
   twins one-side-${side%:*}
   chmod 0 ${side%:*}/d
   if [ $side = s:source ]; then change='0000 became 0755'; else change='0755 became 0000'; fi
-  check 1 s c <<END
+  check 1 s c
+  has_below_table <<END
 Leftovers (1)
   d: mode $change
 Unknown (1)
@@ -102,7 +97,8 @@ twins missing
 rm c/a
 touch -r s c
 chmod 0 s/a
-check 1 s c <<END
+check 1 s c
+has_below_table <<END
 Leftovers (1)
   a: file is missing from the copy
 Unknown (1)
@@ -114,8 +110,10 @@ for closed in outside outside/far; do
   twins "target-$(basename $closed)"
   cp -aL s followed
   chmod 0 $closed
-  check 0 s c < /dev/null
-  check 1 s followed <<END
+  check 0 s c
+  has_below_table < /dev/null
+  check 1 s followed
+  has_below_table <<END
 Leftovers (1)
   l: link became a file
 Unknown (1)
@@ -130,10 +128,12 @@ for n in 1 2 3 4; do ln -s nowhere s/dead$n; done
 cp -a s/dead* c
 touch -r s c
 chmod 0 outside
-check 0 s c < /dev/null
+check 0 s c
+has_below_table < /dev/null
 rm c/dead[123]
 touch -r s c
-check 1 s c <<END
+check 1 s c
+has_below_table <<END
 Causes (1)
   Every dangling link was left out
     explains 3 differences, contradicted by 1 entry
@@ -144,32 +144,37 @@ END
 
 twins top
 chmod 0 c
-check 1 s c <<END
+check 1 s c
+has_below_table <<END
 Leftovers (1)
   .: mode 0755 became 0000
 Unknown (1)
   .: can't read the folder in the copy: access is denied
 END
 chmod 0 s
-check 3 s c <<END
+check 3 s c
+has_below_table <<END
 Unknown (2)
   .: can't read the folder in the copy: access is denied
   .: can't read the folder in the source: access is denied
 END
-cp expected unknowns
-check 3 --list todo s c < unknowns
+cp below unknowns
+check 3 --list todo s c
+has_below_table < unknowns
 cmp /dev/null todo
 
 twins above-top
 mv s outside
 chmod 0 outside
-check 3 outside/s c <<END
+check 3 outside/s c
+has_below_table <<END
 Unknown (1)
   .: can't read the entry in the source: access is denied
 END
 
 # Nothing shows where this source is, so the list might be in it.
-check 2 --list todo outside/s c <<END
+check 2 --list todo outside/s c
+has_below_table <<END
 Unknown (1)
   .: can't read the entry in the source: access is denied
 faithful: the list wasn't saved: "outside/s": access is denied

@@ -4,11 +4,7 @@ import os
 import subprocess
 import time
 
-
-def report(source, copy, exit_code=1):
-    run = subprocess.run([os.environ["PROGRAM"], source, copy], capture_output=True, text=True)
-    assert run.returncode == exit_code, run
-    return run.stdout
+from checks import report
 
 
 def below_table(source, copy):

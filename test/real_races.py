@@ -9,7 +9,7 @@ import threading
 import time
 from pathlib import Path
 
-PROGRAM = os.environ["PROGRAM"]
+from checks import PROGRAM
 
 
 def keep_switching(link, targets, stop):

@@ -11,7 +11,8 @@ import subprocess
 import tempfile
 from pathlib import Path
 
-PROGRAM = os.environ["PROGRAM"]
+from checks import PROGRAM
+
 TOP = os.getcwd()
 TREES = [f"{TOP}/old", f"{TOP}/new"]
 
@@ -35,7 +36,7 @@ def open_place(kind):
     return reader, writer, ["place", os.path.abspath("place"), "twin", "link", "via/place"]
 
 
-def check(kind, number, choice):
+def try_name(kind, number, choice):
     """Tries one of the place's names, and returns whether it has more."""
     os.chdir(tempfile.mkdtemp(dir=TOP))
     stream = {1: "stdout", 2: "stderr"}[number]
@@ -71,7 +72,7 @@ REPORT = subprocess.run([PROGRAM, *TREES], capture_output=True).stdout
 for kind in ["file", "log", "removed file", "pipe", "named pipe", "socket"]:
     for number in [1, 2]:
         for choice in itertools.count():
-            if not check(kind, number, choice):
+            if not try_name(kind, number, choice):
                 break
 
 # A reader that has gone, as head does, gets no complaint, and the list is still saved.
