@@ -1,7 +1,7 @@
 # What the shell scripts share. It has no #! line, so it isn't run as a test itself.
 
 # Runs the program with the arguments after the first, and checks that it exits with the first. What
-# it prints is left in the files out and errors. A script may set launcher to a command to run it by.
+# it prints is left in the files out and errors. If launcher is set, that command runs it.
 check() {
   expected=$1
   shift
