@@ -1,31 +1,39 @@
 # faithful
 
-Was the copy faithful? `faithful` walks a tree and its copy together, on Linux. It compares names,
-kinds, contents, modes, owners, groups, modification times, link targets and which names share one
-file. It grades each of those, explains what it can with a few blanket causes, and prints the
-differences left over.
+`faithful` tells you what a copying tool did to your data. Run it on Linux after you've copied a
+folder, as when moving to a new server, and before you delete the original.
 
-    stet build                          # writes tmp/main
+It walks the source and the copy together, and compares nine aspects of each entry: its name, kind,
+contents, mode, owner, group, modification time, link target, and which other names share its file.
+It grades each aspect, explains thousands of differences with a few common causes, and prints the
+differences left over. Anything that it can't read is reported as unknown, and then the copy isn't
+called identical. It never writes to either tree.
+
+## Running it
+
+    stet build                          # writes the program to tmp/main
     tmp/main SOURCE COPY                # shows three differences under each cause
-    tmp/main --all SOURCE COPY          # lists them all
-    tmp/main --list FILE SOURCE COPY    # also saves the paths to copy again
+    tmp/main --all SOURCE COPY          # shows them all, and so does -a
+    tmp/main --list FILE SOURCE COPY    # also saves the paths to copy again in FILE
 
 | Exit code | Meaning |
 |-|-|
-| 0 | Identical |
-| 1 | Different. Some entries may be unknown as well |
-| 2 | No verdict: an operand isn't a folder, both are the same folder, the report was lost, or the list wasn't saved |
-| 3 | Unknown: no difference was found, but something couldn't be read, or a subfolder is the same folder in both trees |
+| 0 | The trees are identical. |
+| 1 | The trees differ. Some entries may be unknown as well. |
+| 2 | There's no verdict, because the arguments were wrong, SOURCE or COPY isn't a folder, both are the same folder, the report was lost, or the list wasn't saved. |
+| 3 | No difference was found, but something couldn't be read, or a subfolder is the same folder in both trees. |
 
 ## An example
+After `stet build`, these commands make a small tree, damage a copy of it, and compare the two:
 
     umask 022; mkdir tmp/old
     for name in a b c d; do echo $name > tmp/old/$name; done
-    chmod g+w tmp/old/*; cp -a tmp/old tmp/new
-    chmod g-w tmp/new/[abc]; chmod u+x tmp/new/d
+    chmod -R g+w tmp/old; cp -a tmp/old tmp/new
+    chmod g-w tmp/new tmp/new/[abc]; chmod u+x tmp/new/d
     tmp/main tmp/old tmp/new
 
-prints
+One cause explains four of the five differences. The top folder is called `.`, and `d` both
+contradicts the cause and is left over:
 
     Verdict: different
 
@@ -33,7 +41,7 @@ prints
     names                  5           0           0  preserved
     kinds                  5           0           0  preserved
     contents               4           0           0  preserved
-    modes                  1           4           0  partly preserved
+    modes                  0           5           0  lost
     owners                 5           0           0  preserved
     groups                 5           0           0  preserved
     times                  5           0           0  preserved
@@ -43,33 +51,53 @@ prints
 
     Causes (1)
       Every entry was stripped of mode bit 0020 (group write)
-        explains 3 differences, contradicted by 1 entry
+        explains 4 differences, contradicted by 1 entry
+          .: mode 0775 became 0755
           a: mode 0664 became 0644
           b: mode 0664 became 0644
-          c: mode 0664 became 0644
+          and 1 more (--all lists them)
 
     Leftovers (1)
       d: mode 0664 became 0764
 
-## Copying again
-`--list FILE` saves each of the source's paths that has a difference, under a cause or not. The
-paths are relative to SOURCE and sorted. Each is written as its raw bytes and then a zero byte, as
-`tar --null -T FILE` and `rsync --from0 --files-from=FILE` read them. A folder may be listed just
-for its own mode or time, so tell `tar` `--no-recursion`.
+To mend the copy, save a list of the paths that differ, copy those with `tar`, and compare again:
+
+    tmp/main --list tmp/todo tmp/old tmp/new > /dev/null
+    tar -C tmp/old --null --no-recursion --format=posix -T - -cf - < tmp/todo |
+      tar -C tmp/new --delay-directory-restore -xpf -
+    tmp/main tmp/old tmp/new
+
+Now the report begins with `Verdict: identical`. `tar` needs three of those options to get there:
+- `--no-recursion` copies just what's listed. A folder may be listed only for its own mode or time,
+  and `tar` would otherwise copy everything in it, even links that the list left out for safety.
+- `--format=posix` keeps times to the nanosecond. The default format cuts them to whole seconds.
+- `--delay-directory-restore` sets the folders' times last. The list's order can put `d.txt` between
+  `d` and `d/x`, and `tar` would otherwise set the time of `d` and then change it by writing `d/x`.
+
+## The list of paths to copy again
+`--list FILE` saves each of the source's paths that has a difference, whether or not a cause
+explains it. The paths are relative to SOURCE and sorted. Each is written as its raw bytes and then
+a zero byte, as `tar --null -T FILE` and `rsync --from0 --files-from=FILE` read them.
 
 The list leaves out what's only in the copy, what has only unknowns, and what's below a link that
-was replaced by its target. So an empty list doesn't mean identical: the exit code says that.
+was replaced by its target. So an empty list doesn't mean that the trees are identical. Only the
+exit code says that.
 
 It also leaves out a link that leads to, or into, the very entry that replaced it, since copying
-that link would destroy the entry. The report always has such a link among its leftovers. **A link
-that leads to any other path is listed,** even if that path is in the copy, or is another name for
-the same file. So is one that a locked folder stops before it gets to that entry.
+that link would destroy the entry. The report always has such a link among its leftovers. A link
+that leads to any other path is listed, even if that path is in the copy, or is another name for the
+same file. So is one that a locked folder stops before it gets to that entry.
 
-FILE has to be outside both trees, which are never written to, even if a link on the way to FILE
-changes. It can't be the file or pipe that standard output or standard error goes to. If it's
-refused or can't be saved, the report is still printed, standard error says why, and the exit is 2.
+**Never force a tool to replace a folder with a listed link.** A link is listed if it only passes
+through the folder that replaced it, and that folder may hold the only copy of what's in it.
+
+FILE has to be outside both trees, and can't be the file or pipe that standard output or standard
+error goes to. If it's refused or can't be saved, the report is still printed, standard error says
+why, and the exit code is 2.
 
 ## The causes that it knows
+Every difference appears once: under one cause, or among the leftovers. Each cause is shown with the
+number of entries that contradict it.
 
 | Aspect | Causes |
 |-|-|
@@ -85,35 +113,9 @@ refused or can't be saved, the report is still printed, standard error says why,
 A cause of modes or times, or one that sets owners or groups to one number, may cover only files,
 only folders or only links. NOTES.md has the finer rules.
 
-## What to expect
-- It reads every byte of both trees, which may update access times. A file with many names isn't
-  read again for each. To tell whether a link was replaced by its target, it reads that target, even
-  outside SOURCE. If a link was left out or replaced by its target, it also looks up where the
-  source's other links lead, to tell which dangle. It follows no other link below the two tops.
-- A tree can be of any depth, but two things are then unknown: what replaced a link whose path is
-  over about 4,000 bytes, and what's below more levels that branch than half of `ulimit -Hn`. Nor
-  can it tell whether a link with so long a path dangles.
-- A million empty files on each side took 24 s and 475 MB. Memory doesn't grow with a file's size.
-  Listing a million paths added about 35 MB.
-  A thousand renumbered users and groups over 100,000 entries took 2 s.
-- A single file that's mounted in both trees matches, since it can't be told from a hard link that
-  the trees share, as after `cp -al`. Deleting the source may then delete the only copy.
-- FILE's folder is held open from the check to the save. It's known to be in a tree by its real
-  path, or because the walk met it. That misses a second mount of a folder that the walk couldn't
-  reach, and a folder that's itself moved into a tree during the save. Links in /dev are trusted.
-- Owners and groups are the numbers that the kernel reports. A container or a network mount may
-  show all the owners that it can't map as one number, such as 65534, and those then match.
-- It can't know when the copy ran. "Reset to between…" splits the new times wherever they're more
-  than 24 hours apart, and runs from the first large group to the last. A large group has at least
-  two entries, and a tenth of them all. So a stray is still hidden if it's within a day of a large
-  group, lies between two, or has enough company to be one, and so are all strays if no group is
-  large. A span for only files, folders or links is judged by just their times. A real pass that
-  was small, and over a day before or after the rest, is taken for strays.
-- It takes no snapshot, so it misses a change to an entry that it has already read. A folder that's
-  removed and made again before its turn may pass for the same one, if the disk reuses its number
-  and doesn't record when it was made. It's then compared as it is.
+## What's proved, and what's only tested
+`stet prove` checks the proofs, and `stet test --scripts` runs the tests.
 
-## What's proved, and what's tested
 ### Proved
 The walk records what each tree has at each path. These are proved of whatever it recorded:
 - The verdict is identical exactly when every entry was read on both sides and matches in all nine
@@ -149,7 +151,7 @@ The walk records what each tree has at each path. These are proved of whatever i
   which finding that out failed. They're sorted by their bytes, and none is there twice. If no
   difference was found, the list is empty.
 
-And of the steps around those:
+These are proved of the other steps:
 - If a comparison of two files gives an answer, and nothing wrote to them meanwhile, they're found
   to be the same exactly when their bytes are, and cut off exactly when the copy is a shorter start
   of the source.
@@ -160,29 +162,30 @@ And of the steps around those:
 - Unless the arguments are refused or ask for help, the exit code is the verdict on what the walk
   recorded, given only after the report was written and, with `--list`, the whole list was saved.
   It's 2 only if the walk, that write or that save failed.
-- The only file that's saved is the one that `--list` names, or that it's a link to. That's only
-  after both trees were walked, and its real path was found to be outside both, and it was
-  checked against standard output and standard error. But for a name in /dev, /dev/fd or /dev/pts,
-  it's saved through an open folder, which passed the checks for the trees and the streams itself.
+- The only file that's saved is the one that `--list` names, or that it's a link to. It's saved only
+  after both trees were walked, its real path was found to be outside both, and it was checked
+  against standard output and standard error. Unless it's in /dev, /dev/fd or /dev/pts, it's saved
+  through a folder that's held open, and those checks were made again there.
 
 The compiler checks that the program otherwise only reads files. The proofs cover runs that don't
 panic, and arithmetic and indexes that aren't proved are checked at run time.
 
 ### Only tested
-- The walk: that it's given SOURCE and COPY the right way round, refuses only bad operands, visits
-  every path, records it faithfully, and reports all that's unreadable. That a folder that changed
-  before its turn is compared as it is then.
-- That files that can be read do get an answer, and that it's reused only for other names of the
-  same two files.
-- Whether a link dangles, was replaced by its target or leads to what replaced it, whether line
-  endings were converted, and which names count toward sharing.
-- Which entries a cause is about, such as those that match `*.log`, and guessing and ranking the
-  causes. The proofs would allow a report with no causes, and only leftovers.
-- Where a span of time starts and ends.
-- That the checks of FILE's open folder and of the streams give the right answers, so that FILE is
-  refused in a tree or a second mount of one, and one outside does get saved. That a failed save
-  leaves the old FILE or the whole new one, and that the saved bytes split back into the same paths.
-- The printed text, and that a cause's sentence says what the proofs take it to mean.
+- The walk is only tested. It has to be given SOURCE and COPY the right way round, refuse only bad
+  operands, visit every path, record it faithfully, and report all that's unreadable. It has to
+  compare a folder that changed before its turn as it is then.
+- Only tests show that two files that can be read do get an answer, and that the answer is reused
+  only for other names of the same two files.
+- Only tests show that it's right about whether a link dangles, was replaced by its target or leads
+  to what replaced it, whether line endings were converted, and which names count toward sharing.
+- Guessing and ranking the causes is only tested, so the proofs would allow a report with only
+  leftovers. So is which entries a cause is about, such as those that match `*.log`, and where a
+  span of time starts and ends.
+- Only tests show that the checks of FILE give the right answers, so that it's refused in a tree or
+  a second mount of one, and does get saved outside. The same goes for a failed save leaving the old
+  FILE or the whole new one, and for the saved bytes splitting back into the same paths.
+- The printed text is only tested, including that a cause's sentence says what the proofs take it to
+  mean.
 
 The main test makes damaged copies on a fake disk, with every two of 47 kinds of damage and with
 random mixes. The trees have hard links, pipes, live and dangling links, and unreadable entries. A
@@ -203,3 +206,54 @@ and trees where the kernel denies it access. If root runs the tests, that last o
 power to override modes. It's run while links and folders change, and with each name for its own
 output as FILE. `tar` also mends a copy from a saved list. Trees with set-user-ID programs, and with
 a thousand users, are made only if the tests may give files away.
+
+## Limits
+### What "identical" doesn't cover
+- Access times, extended attributes and ACLs aren't compared, so a copy that lost them can be
+  identical. Every report says so.
+- It takes no snapshot, so it misses a change to an entry that it has already read. A folder that's
+  removed and made again before its turn may pass for the same one, if the disk reuses its number
+  and doesn't record when it was made. It's then compared as it is.
+- A single file that's mounted in both trees matches, since it can't be told from a hard link that
+  the trees share, as after `cp -al`. Deleting the source may then delete the only copy.
+- Owners and groups are the numbers that the kernel reports. A container or a network mount may
+  show all the owners that it can't map as one number, such as 65534, and those then match.
+
+### Mending a copy
+- A mend can take two rounds. Copying a file can change its folder's time, and one name of a hard
+  link becomes a separate file if it's copied alone. The next list has those.
+- `--list` needs /proc, and refuses a name below a descriptor, such as `/dev/fd/3/todo`.
+- FILE's folder is held open from the check to the save, so no link that changes can lead it into a
+  tree. It's known to be in a tree by its real path, or because the walk met it. That misses a
+  second mount of a folder that the walk couldn't reach, and a folder that's itself moved into a
+  tree during the save. Links in /dev are trusted.
+
+### Causes and names
+- One pattern of missing names can crowd out another, whose names are then leftovers. A real `*` in
+  a name is printed as it is in a pattern, where it looks like a wildcard.
+- Two spellings of an accent are different names that look alike. One is reported as missing, and
+  the other as only in the copy.
+- Summer time leaves its second shift among the leftovers. An exact shift of over 26 hours can be
+  called a reset.
+- It can't know when the copy ran. "Reset to between…" splits the new times wherever they're more
+  than 24 hours apart, and runs from the first large group to the last. A large group has at least
+  two entries, and a tenth of them all. So a stray is still hidden if it's within a day of a large
+  group, lies between two, or has enough company to be one, and so are all strays if no group is
+  large. A span for only files, folders or links is judged by just their times. A real pass that
+  was small, and over a day before or after the rest, is taken for strays.
+
+### Reading, time and memory
+- It reads every byte of both trees, even a sparse file's holes, and that may update access times.
+  A file with many names is read again for each if the copy broke its hard links, but not if the
+  copy kept them.
+- To tell whether a link was replaced by its target, it reads that target, even outside SOURCE. If a
+  link was left out or replaced by its target, it also looks up where the source's other links lead,
+  to tell which dangle. It follows no other link below the two tops.
+- It can't follow a path that's over about 4,000 bytes once its links are expanded. A SOURCE or COPY
+  with such a path is refused. For a link with one, it can't tell whether the link dangles, or
+  whether what replaced it is its target.
+- A tree can be of any depth, but time and memory grow with the square of the depth. What's below
+  more levels that branch than half of `ulimit -Hn` is unknown.
+- A million empty files on each side took 24 s and 475 MB, and listing a million paths added about
+  35 MB. Memory doesn't grow with a file's size. A thousand renumbered users and groups over 100,000
+  entries took 2 s.
